@@ -1,0 +1,94 @@
+// Splits writing into words, and puts runs of them back together as they were written.
+import unicode
+
+pub data Word {
+  spelling: Text,
+  key: Text,  // Two words are the same word if their keys are equal.
+  gap: Text,  // The punctuation, spaces and line breaks between this word and the next.
+}
+
+pub data Passage {
+  opening: Text,  // Any punctuation before the first word.
+  words: List<Word>,
+}
+
+// These end in a period that doesn't end a sentence.
+const abbreviations: List<Text> = ["mr", "mrs", "ms", "dr", "st", "prof", "vs", "e.g", "i.e"]
+const stops = ascii_set(".?!")
+
+pub fn read(writing: Str) -> Passage {
+  chars = tidy(writing).char_list()
+  var passage = Passage { opening: "", words: [] }
+  for at, char in chars {
+    if not is_in_word(chars, at) {
+      edit gap = if edit passage.words.last() is some(word) { word.gap } else { passage.opening }
+      gap.push_char(char)
+      continue
+    }
+
+    if at == 0 or not is_in_word(chars, at - 1) {
+      passage.words.push(Word { spelling: "", key: "", gap: "" })
+    }
+
+    passage.words[passage.words.size - 1].spelling.push_char(char)
+  }
+
+  for edit word in passage.words { word.key = unicode.name_key(word.spelling).replace("’", "'") }
+
+  passage
+}
+
+// Evens out the spaces, and replaces anything that a terminal would take as an instruction.
+fn tidy(writing: Str) -> Text {
+  var tidied = ""
+  for char in writing.lines().map(line => unicode.words(line).join(" ")).join("\n").trim().chars {
+    tidied.push_char(if char != '\n' and char.is_unsafe_to_print() { '\u{fffd}' } else { char })
+  }
+
+  tidied
+}
+
+// Some punctuation is part of a word when it's in the middle: "don't", "half-price", "6:15".
+fn is_in_word(chars: [Char], at: Size) -> Bool {
+  char = chars[at]
+  if is_letter_or_digit(char) { return true }
+
+  before = if at > 0 { chars[at - 1] } else { ' ' }
+  after = if at + 1 < chars.size { chars[at + 1] } else { ' ' }
+  match char {
+    '\'' | '’' | '-' | '.' => is_letter_or_digit(before) and is_letter_or_digit(after)
+    ':' | ',' => before.is_digit() and after.is_digit()
+    else => is_accent(char) and (is_letter_or_digit(before) or is_accent(before))
+  }
+}
+
+fn is_letter_or_digit(char: Char) -> Bool { unicode.is_letter(char) or unicode.is_digit(char) }
+fn is_accent(char: Char) -> Bool { unicode.category(char) is :nonspacing_mark | :spacing_mark }
+
+pub fn Word.ends_sentence(self) -> Bool {
+  @gap.find_in(stops) is not none and not abbreviations.has(@key)
+}
+
+pub fn Passage.sentences(self) -> List<Passage> {
+  var sentences = List<Passage>(), start = 0
+  for at, word in @words {
+    if word.ends_sentence() or at == @words.size - 1 {
+      opening = if start == 0 { @opening } else { "" }
+      sentences.push(Passage { opening, words: @words[start..at + 1] })
+      start = at + 1
+    }
+  }
+
+  sentences
+}
+
+// Returns the words on one line, with the punctuation between them and none after the last.
+pub fn quote(words: [Word]) -> Text {
+  var quoted = ""
+  for at, word in words {
+    quoted.add(word.spelling)
+    if at < words.size - 1 { quoted.add(word.gap.replace("\n", " ")) }
+  }
+
+  quoted
+}

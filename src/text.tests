@@ -1,0 +1,38 @@
+fn keys(writing: Str) -> List<Text> { read(writing).words.map(word => word.key) }
+
+fn sentences(writing: Str) -> List<Text> {
+  read(writing).sentences().map(sentence => quote(sentence.words))
+}
+
+test "punctuation parts words, unless it's in the middle of one" {
+  expect keys("- milk,eggs—\"half-price\" bread!") == ["milk", "eggs", "half-price", "bread"]
+  expect keys("Don't miss the 6:15, it's £1,000.")
+    == ["don't", "miss", "the", "6:15", "it's", "1,000"]
+  expect keys("").is_empty() and keys(" ... ❤️ ").is_empty()
+}
+
+test "a word is the same whatever its capitals, its apostrophe or how its accent was typed" {
+  expect keys("CAFÉ don’t") == keys("cafe\u{301} Don't")
+  expect keys("café") != keys("cafe")
+}
+
+test "a quotation keeps its spelling and inner punctuation, on one line" {
+  expect quote(read("  (Dear   Sam,\r\ncome HOME.) ").words) == "Dear Sam, come HOME"
+}
+
+test "nothing that a terminal would obey gets through" {
+  expect quote(read("a\u{1b}[2Jb\u{202e}c").words) == "a\u{fffd}[2Jb\u{fffd}c"
+}
+
+test "sentences end at a stop, but not after a title or inside a number" {
+  expect sentences("Dr. Ito was late. Why?! It cost 3.50")
+    == ["Dr. Ito was late", "Why", "It cost 3.50"]
+  expect sentences("...").is_empty()
+}
+
+test "reading loses nothing" (writing: Text) {
+  passage = read(writing)
+  expect passage.opening + passage.words.map(word => word.spelling + word.gap).join("")
+    == tidy(writing)
+  expect passage.sentences().flat_map(sentence => sentence.words) == passage.words
+}
