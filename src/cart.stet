@@ -1,0 +1,193 @@
+// The cart: every scrap of the night, and every line that was made of them. A line is only ever
+// said through `Cart.recite`, so the rules here hold however it was chosen.
+import ./text { Passage, Word }
+
+pub table Source | description: Str {
+  shopping_list  | "a shopping list"
+  flyer          | "a flyer"
+  love_note      | "a torn love note"
+  pasted         | "something you pasted in"
+  yours          | "something you said"
+}
+
+pub data Scrap { source: Source, passage: Passage }
+
+// Some words, and where they're said to come from: a scrap's position in the cart, and the position
+// of the first word in that scrap.
+pub data Piece { scrap: Size, start: Size, words: List<Word> }
+
+// The head's last word is the tail's first. It's cut from both scraps, and said once.
+pub data Line { head: Piece, tail: Piece }
+
+// The keys of three words in a row. No piece is shorter, so no piece can be said twice.
+pub data Stretch { first: Text, second: Text, third: Text }
+pub const shortest_piece = 3
+
+pub type Cart {
+  // A used scrap stays in this list, so that its line can still be unpicked.
+  pub readonly scraps: List<Scrap> = [],
+  pub readonly lines: List<Line> = [],
+  used: Set<Size> = Set(),
+  said: Set<Stretch> = Set(),
+}
+  // Every piece is an unbroken run of words from a real scrap.
+  claim every line in @lines {
+    is_cut_from(@scraps, line.head) and is_cut_from(@scraps, line.tail)
+  }
+  // Every line turns from one scrap into another, on a word that both contain.
+  claim every line in @lines { turns_on_shared_word(line) }
+  // No scrap and no stretch of text is used twice, in one line or in two.
+  claim every line in @lines { not repeats_itself(line) }
+  claim every later in 0..@lines.size, earlier in 0..later {
+    have_nothing_in_common(@lines[earlier], @lines[later])
+  }
+  // `used` and `said` record just what's in the lines.
+  claim every line in @lines { @used.has(line.head.scrap) and @used.has(line.tail.scrap) }
+  claim every scrap in @used {
+    any line in @lines { draws_on(line, scrap) }
+  }
+  claim every line in @lines {
+    every stretch in stretches_in(line) { @said.has(stretch) }
+  }
+  claim every stretch in @said {
+    any line in @lines { stretches_in(line).has(stretch) }
+  }
+
+pub fn Cart.new() -> Cart { Cart {} }
+
+// Returns true if the scrap is still in the cart.
+pub fn Cart.holds(self, scrap: Size) -> Bool {
+  claim result == (scrap < @scraps.size and not any line in @lines { draws_on(line, scrap) })
+
+  scrap < @scraps.size and not @used.has(scrap)
+}
+
+pub fn Cart.remaining(self) -> Int { @scraps.size - @used.size }
+pub fn Cart.has_said(self, stretch: Stretch) -> Bool { @said.has(stretch) }
+
+pub fn Cart.gather(edit self, take scrap: Scrap) {
+  claim @scraps == old @scraps + [old scrap] and @lines == old @lines
+  claim @holds(old @scraps.size)
+
+  @scraps.push(scrap)
+}
+
+// Adds the line to the night's, and takes its scraps out of the cart. Returns false, and changes
+// nothing, if the line would break a rule.
+pub fn Cart.recite(edit self, line: Line) -> Bool {
+  claim result == keeps_the_rules(old @scraps, old @lines, line)
+  claim @lines == if result { old @lines + [line] } else { old @lines }
+  claim @scraps == old @scraps
+
+  if not @can_cut(line.head) or not @can_cut(line.tail) or not line.is_joined() { return false }
+
+  stretches = line.head.stretches() + line.tail.stretches()
+  if has_repeat(stretches) or stretches.any(stretch => @said.has(stretch)) { return false }
+
+  @lines.push(line)
+  @used.add(line.head.scrap)
+  @used.add(line.tail.scrap)
+  @said.extend(stretches)
+  true
+}
+
+fn Cart.can_cut(self, piece: Piece) -> Bool {
+  claim result == (is_cut_from(@scraps, piece) and not @used.has(piece.scrap))
+
+  if not @holds(piece.scrap) or piece.words.size < shortest_piece { return false }
+
+  words = @scraps[piece.scrap].passage.words
+  end = piece.start + piece.words.size
+  end <= words.size and words[piece.start..end] == piece.words
+}
+
+fn Line.is_joined(self) -> Bool {
+  claim result == turns_on_shared_word(self)
+
+  last = @head.words.last() else return false
+  first = @tail.words.first() else return false
+  @head.scrap != @tail.scrap and last.key == first.key
+}
+
+// Returns the words as they're said. The shared one has the head's spelling and the tail's
+// punctuation.
+pub fn Line.words(self) -> List<Word> {
+  require @is_joined()
+
+  shared_at = @head.words.size - 1
+  shared_word = Word { ..@head.words[shared_at], gap: @tail.words[0].gap }
+  @head.words[..shared_at] + [shared_word] + @tail.words[1..]
+}
+
+pub fn stretch_at(words: [Word], at: Size) -> Stretch {
+  Stretch { first: words[at].key, second: words[at + 1].key, third: words[at + 2].key }
+}
+
+fn Piece.stretches(self) -> List<Stretch> {
+  require @words.size >= shortest_piece
+  claim result == stretches_of(@words)
+
+  List.filled_by(@words.size - 2, at => stretch_at(@words, at))
+}
+
+fn has_repeat(stretches: [Stretch]) -> Bool {
+  claim result == any later in 0..stretches.size, earlier in 0..later {
+    stretches[earlier] == stretches[later]
+  }
+
+  for at, stretch in stretches {
+    if stretches[..at].has(stretch) { return true }
+  }
+
+  false
+}
+
+// The rules, as the claims state them.
+
+spec fn keeps_the_rules(scraps: [Scrap], earlier_lines: [Line], line: Line) -> Bool {
+  is_cut_from(scraps, line.head)
+    and is_cut_from(scraps, line.tail)
+    and turns_on_shared_word(line)
+    and not repeats_itself(line)
+    and every earlier in earlier_lines { have_nothing_in_common(earlier, line) }
+}
+
+spec fn is_cut_from(scraps: [Scrap], piece: Piece) -> Bool {
+  end = piece.start + piece.words.size
+  piece.words.size >= 3
+    and piece.scrap < scraps.size
+    and end <= scraps[piece.scrap].passage.words.size
+    and scraps[piece.scrap].passage.words[piece.start..end] == piece.words
+}
+
+spec fn turns_on_shared_word(line: Line) -> Bool {
+  line.head.scrap != line.tail.scrap
+    and line.head.words.last() is some(last)
+    and line.tail.words.first() is some(first)
+    and last.key == first.key
+}
+
+spec fn repeats_itself(line: Line) -> Bool {
+  stretches = stretches_in(line)
+  any later in 0..stretches.size, earlier in 0..later { stretches[earlier] == stretches[later] }
+}
+
+spec fn have_nothing_in_common(earlier: Line, later: Line) -> Bool {
+  not draws_on(earlier, later.head.scrap)
+    and not draws_on(earlier, later.tail.scrap)
+    and every stretch in stretches_in(later) { not stretches_in(earlier).has(stretch) }
+}
+
+pub spec fn draws_on(line: Line, scrap: Int) -> Bool {
+  line.head.scrap == scrap or line.tail.scrap == scrap
+}
+
+spec fn stretches_in(line: Line) -> [Stretch] {
+  stretches_of(line.head.words) + stretches_of(line.tail.words)
+}
+
+spec fn stretches_of(words: [Word]) -> [Stretch] {
+  range_list(0, words.size - 2).map(at => {
+    Stretch { first: words[at].key, second: words[at + 1].key, third: words[at + 2].key }
+  })
+}
