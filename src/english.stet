@@ -1,0 +1,102 @@
+// The little English that the sweeper knows: which words are small, and which are forms of one
+// word.
+
+// What a word does in a sentence. Each role lists its words, and any other word is `telling`.
+pub table Role | words: Str {
+  determiner   | determiners
+  preposition  | prepositions
+  conjunction  | "and or nor"
+  opener       | openers
+  doer         | "i we he she they"
+  pronoun      | pronouns
+  helper       | helpers
+  filler       | fillers
+  telling      | ""
+}
+
+const determiners = """
+  a an the my your his her our their its this these those every each some any no another
+  """
+
+const prepositions = """
+  about above across after against along among around at before behind below beneath beside between
+  by down during for from in inside into like near of off on onto out outside over past per since
+  than through till to toward towards under until up upon with within without
+  """
+
+// These begin a new clause.
+const openers = """
+  although as because but how if so that though unless what whatever when whenever where wherever
+  whether which while who why
+  """
+
+const pronouns = """
+  me you him it us them mine yours ours myself yourself itself someone somebody something anyone
+  anything everyone everybody everything nobody nothing one
+  """
+
+const helpers = """
+  am is are was were be been being have has had do does did will would shall should can could may
+  might must cannot isn't aren't wasn't weren't haven't hasn't hadn't don't doesn't didn't won't
+  wouldn't can't couldn't shouldn't i'm i've i'll i'd you're you've you'll you'd he's she's it's
+  we're we've we'll we'd they're they've he'd she'd he'll she'll that's there's what's let's
+  get gets got getting go goes going went gone make makes made take takes took come comes came
+  say says said feel feels felt
+  """
+
+// These are too common to be what someone's day was about.
+const fillers = """
+  not never always ever again also just only even still very too quite really rather almost already
+  yet then now here there all both more most much many other such same own well back away once
+  today day thing things lot bit kind sort yes oh ok okay please
+  """
+
+const roles =
+  Map.of_pairs(Role.all.flat_map(role => role.words.words().map(word => (Text(word), role))))
+
+pub fn role(key: Str) -> Role { roles.get(key) else :telling }
+
+// Returns what's left of a word without its ending, so that "dances", "danced" and "dancing" all
+// meet. It needn't be a real word.
+pub fn stem(key: Str) -> Text {
+  base = without_tense(singular(key.trim_suffix("'s")))
+
+  // A short word keeps its e, or "wine" would be "win".
+  if base.size > 3 and base.strip_suffix("e") is some(rest) and not is_short(rest) { return rest }
+
+  base
+}
+
+fn singular(word: Str) -> Text {
+  if word.size <= 3 or ["ss", "us", "is", "news"].any(ending => word.ends_with(ending)) {
+    return word
+  }
+
+  if word.size > 4 and word.strip_suffix("ies") is some(rest) { return "{rest}y" }
+  if word.ends_with("xes") { return word.trim_suffix("es") }
+
+  word.trim_suffix("s")
+}
+
+fn without_tense(word: Str) -> Text {
+  if word.size > 4 and word.strip_suffix("ied") is some(rest) { return "{rest}y" }
+
+  rest = word.strip_suffix("ed") else word.strip_suffix("ing") else return word
+  if rest.size < 3 or word.ends_with("eed") or not rest.bytes.any(is_vowel) { return word }
+
+  last = rest[rest.size - 1]
+  if rest.size > 3 and last == rest[rest.size - 2] and "bdgmnprt".has(last) {
+    return rest[..rest.size - 1]
+  }
+
+  if is_short(rest) { "{rest}e" } else { rest }
+}
+
+// Returns true for a word such as "hop" or "smil", whose only vowel is just before its last letter.
+fn is_short(word: Str) -> Bool {
+  word.size >= 2
+    and word.bytes.find_where(is_vowel) == word.size - 2
+    and not "aeiouwxy".has(word[word.size - 1])
+}
+
+fn is_vowel(letter: u8) -> Bool { "aeiouy".has(letter) }
