@@ -55,6 +55,7 @@ const roles =
   Map.of_pairs(Role.all.flat_map(role => role.words.words().map(word => (Text(word), role))))
 
 pub fn role(key: Str) -> Role { roles.get(key) else :telling }
+pub fn is_telling(key: Str) -> Bool { role(key) == :telling }
 
 // Returns what's left of a word without its ending, so that "dances", "danced" and "dancing" all
 // meet. It needn't be a real word.

@@ -71,7 +71,7 @@ fn Street.love_note(edit self) -> Text {
 
 fn Street.shopping_list(edit self) -> Text {
   var items = List<Text>()
-  for _ in 0..@rng.between(2, 3) { items.push("- {@shopping.deal(shopping, edit @rng)}") }
+  for _ in 0..@rng.between(2, 3) { items.push(@shopping.deal(shopping, edit @rng)) }
 
   items.join("\n")
 }

@@ -16,7 +16,9 @@ pub type Touch = unrelated | related | named
 pub type Subject { named: Set<Text>, related: Set<Text> }
 
 pub fn Subject.of(told: Passage) -> Subject {
-  named = Set.of(told.words.filter(is_telling).map(word => english.stem(word.key)))
+  named = Set.of(
+    told.words.filter(word => english.is_telling(word.key)).map(word => english.stem(word.key))
+  )
   var related = Set<Text>()
   for topic in topics {
     if topic.has_any(named) { related.add_all(topic) }
@@ -26,7 +28,7 @@ pub fn Subject.of(told: Passage) -> Subject {
 }
 
 pub fn Subject.touch(self, word: Word) -> Touch {
-  if not is_telling(word) { return :unrelated }
+  if not english.is_telling(word.key) { return :unrelated }
 
   stem = english.stem(word.key)
   if @named.has(stem) { :named } else if @related.has(stem) { :related } else { :unrelated }
@@ -35,5 +37,3 @@ pub fn Subject.touch(self, word: Word) -> Touch {
 pub fn Subject.is_touched_by(self, words: [Word]) -> Bool {
   words.any(word => @touch(word) != :unrelated)
 }
-
-fn is_telling(word: Word) -> Bool { english.role(word.key) == :telling }

@@ -19,5 +19,5 @@ test "a topic doesn't lead on to another" {
 }
 
 test "no topic lists a small word, which could never match" {
-  expect text.read(topics_file.utf8_lossy()).words.all(is_telling)
+  expect text.read(topics_file.utf8_lossy()).words.all(word => english.is_telling(word.key))
 }

@@ -10,7 +10,7 @@ sun sunny sunshine summer hot heat warm sunset sunrise sunlight shade
 
 bus buses train tram subway metro commute platform station ticket timetable taxi cab passenger
 
-car drive drove traffic bike bicycle cycling tire tyre petrol garage road engine brakes
+car drive drove traffic bike bicycle cycling tyre petrol garage road engine brakes
 
 travel trip holiday vacation flight flew airport plane suitcase passport hotel map abroad postcard
 
