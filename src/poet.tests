@@ -1,0 +1,40 @@
+import ./helpers { cart_of }
+import ./street { Street }
+import ./text
+
+fn tell(edit cart: Cart, told: Str) -> Answer { answer(edit cart, Subject.of(text.read(told))) }
+
+test "he makes a poem of the scraps that touch on it, and then has nothing left on that" {
+  var cart = cart_of(["I waited in the rain.", "Lemons in the bowl please.", "Rain for the roses."])
+  expect tell(edit cart, "What a storm") == :poem
+  expect cart.lines.map(line => text.quote(line.words())) == ["I waited in the rain for the roses"]
+  expect tell(edit cart, "What a storm") == :nothing_relevant
+}
+
+test "he won't pad a lone scrap with one that's beside the point" {
+  var cart = cart_of(["I waited in the rain.", "Lemons in the bowl please."])
+  expect tell(edit cart, "rain") == :nothing_joins and cart.remaining() == 2
+}
+
+test "a poor line is better than none, but doesn't lengthen a poem" {
+  var cart = cart_of(["rain of a the", "x. y. rain", "storm of an a", "p. q. storm"])
+  expect tell(edit cart, "rain") == :poem and cart.lines.size == 1
+  expect tell(edit cart, "rain") == :poem and cart.lines.size == 2
+}
+
+test "an ordinary day gets a poem from a full cart" {
+  var street = Street(u64(each(0..5))), cart = Cart()
+  for _ in 0..300 { cart.gather(street.find_scrap()) }
+
+  day = each(
+    "I missed the bus and got soaked.",
+    "My boss shouted at me.",
+    "I'm so tired.",
+    "Had coffee with my sister, then walked the dog.",
+    "My cat died.",
+    "It was a good day",
+    "I can't pay the rent",
+  )
+
+  expect tell(edit cart, day) == :poem and cart.lines.size >= 2
+}
