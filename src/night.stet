@@ -2,11 +2,13 @@
 import unicode
 import ./cart { Cart, Scrap }
 import ./poet
+import ./show
 import ./street { Street }
 import ./subject { Subject }
 import ./text { Passage }
 
 const help: List<Text> = [
+  "/unpick N   show where line N came from, or the last line if there's no N",
   "/quit       say good night",
   "Type anything else to tell him about your day.",
 ]
@@ -35,6 +37,8 @@ pub fn Night.hear(edit self, typed: Str) -> List<Text> {
   reply = match unicode.words(typed) {
     [] => []
     [first, ..] if not first.starts_with("/") => @talk(text.read(typed))
+    ["/unpick"] => @unpick(@cart.lines.size)
+    ["/unpick", number] => @unpick(number.to_int())
     ["/help"] => help
     ["/quit"] => {
       @is_over = true
@@ -49,13 +53,15 @@ pub fn Night.hear(edit self, typed: Str) -> List<Text> {
 // What he's told falls in after he has answered, so that he doesn't just say it back.
 fn Night.talk(edit self, told: Passage) -> List<Text> {
   first_line = @cart.lines.size
-  var reply: List<Text> = match poet.answer(edit @cart, Subject.of(told)) {
-    :poem => @poem(first_line) + [""]
+  answer = poet.answer(edit @cart, Subject.of(told))
+  said = @cart.lines.size - first_line
+  var reply: List<Text> = match answer {
+    :poem => List<Text>.filled_by(said, at => show.line(@cart, first_line + at)) + [""]
     :nothing_relevant => ["\"Nothing left in the cart touches on that,\" he says."]
     :nothing_joins => ["\"I've a little on that,\" he says, \"but nothing that will join up.\""]
   }
 
-  used = 2 * (@cart.lines.size - first_line)
+  used = 2 * said
   sentences = told.sentences()
   for sentence in sentences { @cart.gather(Scrap { source: :yours, passage: sentence }) }
 
@@ -63,14 +69,12 @@ fn Night.talk(edit self, told: Passage) -> List<Text> {
   reply
 }
 
-// Lines are numbered through the whole night.
-fn Night.poem(self, first_line: Size) -> List<Text> {
-  var printed = List<Text>()
-  for at in first_line..@cart.lines.size {
-    printed.push("{"{at + 1}".pad_start(4)}  {text.quote(@cart.lines[at].words())}")
-  }
+fn Night.unpick(self, number: Int?) -> List<Text> {
+  said = @cart.lines.size
+  if said == 0 { return ["He hasn't said a line yet."] }
+  if number is some(chosen) and 1 <= chosen <= said { return show.unpicked(@cart, chosen - 1) }
 
-  printed
+  ["There's no such line. They go from 1 to {said}."]
 }
 
 fn Night.sweep(edit self, scraps: Size) {

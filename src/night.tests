@@ -1,0 +1,38 @@
+// Returns the reply without the blank lines around it.
+fn Night.reply(edit self, typed: Str) -> Text { @hear(typed).join("\n").trim_chars("\n") }
+
+test "a line can be unpicked after later poems" {
+  var night = Night(1, 0)
+  expect night.reply("/unpick 1") == "He hasn't said a line yet."
+
+  _ = night.reply("I waited in the rain. Oh, Rain for the roses! I fed the cat. Cat on a wall.")
+  _ = night.reply("storm")
+  _ = night.reply("kitten")
+  expect night.reply("/unpick 1") == """
+       1  I waited in the rain for the roses
+
+    It starts in scrap 1, something you said:
+          [I waited in the rain].
+    and turns on "Rain" into scrap 2, something you said:
+          Oh, [Rain for the roses]!
+    """
+  expect night.reply("/unpick").starts_with("   2  I fed the cat on a wall\n")
+  for number in ["0", "3", "-1", "two", "99999999999999999999"] {
+    expect night.reply("/unpick {number}") == "There's no such line. They go from 1 to 2."
+  }
+}
+
+test "unpicking shows just the near part of a long scrap" {
+  var night = Night(1, 0)
+  padding = "la, ".repeat(100)
+  _ = night.reply("{padding}I waited in the rain, {padding}end. Rain for the roses.")
+  _ = night.reply("storm")
+  near = "la, ".repeat(25)
+  expect night.reply("/unpick").lines().has("      … {near}[I waited in the rain], {near}…")
+}
+
+test "a mistyped command doesn't fall into the cart" {
+  var night = Night(1, 0)
+  expect night.reply("/unpik 1") == "He doesn't follow. /help lists what he understands."
+  expect night.cart.scraps.is_empty()
+}
