@@ -8,12 +8,23 @@ import ./subject { Subject }
 import ./text { Passage }
 
 const help: List<Text> = [
-  "/unpick N   show where line N came from, or the last line if there's no N",
-  "/quit       say good night",
+  "/unpick N    show where line N came from, or the last line if there's no N",
+  "/paste TEXT  give him a scrap",
+  "/paste       give him several, with a blank line between them and /done after the last",
+  "/sweep       have him gather {scraps_per_sweep} more from the street",
+  "/cart        list what's in the cart",
+  "/quit        say good night",
   "Type anything else to tell him about your day.",
 ]
 
-pub type Night { cart: Cart, street: Street, pub readonly is_over: Bool = false }
+const scraps_per_sweep = 100
+
+pub type Night {
+  cart: Cart,
+  street: Street,
+  pasting: List<Text>? = none,  // the lines since /paste, until /done
+  pub readonly is_over: Bool = false,
+}
 
 pub fn Night.new(seed: u64, scraps: Size) -> Night {
   var night = Night { cart: Cart(), street: Street(seed) }
@@ -29,25 +40,51 @@ pub fn Night.greeting(self) -> List<Text> {
   ]
 }
 
-pub fn Night.farewell(self) -> List<Text> {
-  ["He touches his cap, and wheels {@stock()} off into the dark."]
+// Ends the night, which also ends any paste.
+pub fn Night.farewell(edit self) -> List<Text> {
+  set_apart(@finish_pasting()) + ["He touches his cap, and wheels {@stock()} off into the dark."]
 }
 
 pub fn Night.hear(edit self, typed: Str) -> List<Text> {
-  reply = match unicode.words(typed) {
-    [] => []
-    [first, ..] if not first.starts_with("/") => @talk(text.read(typed))
-    ["/unpick"] => @unpick(@cart.lines.size)
-    ["/unpick", number] => @unpick(number.to_int())
-    ["/help"] => help
-    ["/quit"] => {
-      @is_over = true
-      []
-    }
-    else => ["He doesn't follow. /help lists what he understands."]
+  line = unicode.trim(typed)
+  if line == "/quit" {
+    @is_over = true
+    return []
   }
 
+  if edit @pasting is some(lines) {
+    if line == "/done" { return set_apart(@finish_pasting()) }
+
+    lines.push(line)
+    return []
+  }
+
+  if line.is_empty() { return [] }
+
+  set_apart(if line.starts_with("/") { @obey(unicode.words(line)) } else { @talk(text.read(line)) })
+}
+
+fn set_apart(reply: [Text]) -> List<Text> {
   if reply.is_empty() { [] } else { [""] + reply + [""] }
+}
+
+fn Night.obey(edit self, command: [Str]) -> List<Text> {
+  match command {
+    ["/unpick"] => @unpick(@cart.lines.size)
+    ["/unpick", number] => @unpick(number.to_int())
+    ["/paste"] => {
+      @pasting = []
+      ["He holds out the shovel. Leave a blank line between scraps, and end with /done."]
+    }
+    ["/paste", ..] => @paste([command[1..].join(" ")])
+    ["/sweep"] => {
+      @sweep(scraps_per_sweep)
+      ["He sweeps another street. ({scraps_per_sweep} picked up, {@cart.remaining()} in the cart)"]
+    }
+    ["/cart"] => show.contents(@cart) + ["({@cart.remaining()} in the cart)"]
+    ["/help"] => help
+    else => ["He doesn't follow. /help lists what he understands."]
+  }
 }
 
 // What he's told falls in after he has answered, so that he doesn't just say it back.
@@ -75,6 +112,22 @@ fn Night.unpick(self, number: Int?) -> List<Text> {
   if number is some(chosen) and 1 <= chosen <= said { return show.unpicked(@cart, chosen - 1) }
 
   ["There's no such line. They go from 1 to {said}."]
+}
+
+fn Night.finish_pasting(edit self) -> List<Text> {
+  lines = @pasting.take() else return []
+  @paste(lines)
+}
+
+// Each paragraph that has a word in it is a scrap.
+fn Night.paste(edit self, lines: [Text]) -> List<Text> {
+  before = @cart.scraps.size
+  for paragraph in lines.split_where(line => line.is_empty()) {
+    passage = text.read(paragraph.join("\n"))
+    if not passage.words.is_empty() { @cart.gather(Scrap { source: :pasted, passage }) }
+  }
+
+  ["({@cart.scraps.size - before} picked up, {@cart.remaining()} in the cart)"]
 }
 
 fn Night.sweep(edit self, scraps: Size) {

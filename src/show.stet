@@ -22,6 +22,18 @@ pub fn unpicked(cart: Cart, at: Size) -> List<Text> {
   ]
 }
 
+pub fn contents(cart: Cart) -> List<Text> {
+  var listed = List<Text>()
+  for at, scrap in cart.scraps {
+    if not cart.holds(at) { continue }
+
+    writing = on_one_line(scrap.passage.opening + written(scrap.passage.words))
+    listed.push(numbered(at, "{scrap.source.description}: {writing}"))
+  }
+
+  listed
+}
+
 fn origin(cart: Cart, piece: Piece) -> Text {
   "scrap {piece.scrap + 1}, {cart.scraps[piece.scrap].source.description}"
 }
