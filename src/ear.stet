@@ -175,8 +175,8 @@ table touch_score(touch: Touch) -> Int {
 
 table crossing_score(pause: Pause) -> Int {
   :no_pause  => 0
-  :breath    => -6
-  :full_stop => -7
+  :breath    => -7
+  :full_stop => -8
 }
 
 // A turn is smooth when the shared word was doing the same job in both scraps.
@@ -197,7 +197,7 @@ fn join_score(head: Joint, tail: Joint) -> Int {
   score
 }
 
-fn Joint.leads_to_verb(self) -> Bool { @after is some(:verb | :small(:helper)) }
+fn Joint.leads_to_verb(self) -> Bool { @after is some(:verb | :small(:helper | :doer)) }
 
 fn line_score(cart: Cart, head: Half, tail: Half) -> Int {
   size = head.end - head.start + tail.end - tail.start - 1

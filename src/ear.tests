@@ -30,3 +30,12 @@ test "he'd rather really turn than pass between two copies of a note" {
   note = "a softer pillow and a louder alarm"
   expect proposed([note, note, "Bring a pillow for the train."], "pillow")[0] != note
 }
+
+test "he avoids a turn that runs two sentences together" {
+  scraps = [
+    "soap that smells of rain",
+    "In case of rain we stand inside.",
+    "Pray for rain at noon.",
+  ]
+  expect proposed(scraps, "rain")[0] == "soap that smells of rain at noon"
+}

@@ -73,5 +73,5 @@ fn Street.shopping_list(edit self) -> Text {
   var items = List<Text>()
   for _ in 0..@rng.between(2, 3) { items.push(@shopping.deal(shopping, edit @rng)) }
 
-  items.join("\n")
+  items.join(", ")
 }
