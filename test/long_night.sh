@@ -1,0 +1,22 @@
+#!/bin/sh
+# Runs the built program, $PROGRAM, until a topic runs dry, and on a paste of 200,000 words.
+set -eu
+
+fail() { echo "$1"; exit 1; }
+
+# One word is too short to make a piece, so saying it again and again only empties the cart.
+for _ in $(seq 40); do echo rain; done | "$PROGRAM" --seed 1 > out
+grep -E '^ +[0-9]+  ' out | cut -c7- > lines
+[ "$(wc -l < lines)" -ge 5 ] || fail "too few lines about rain"
+[ -z "$(sort lines | uniq -d)" ] || fail "a line was said twice"
+tail -n 5 out | grep -q 'nothing that will join up' || fail "the rain never ran out"
+
+{
+  echo /paste
+  awk 'BEGIN { for (i = 0; i < 20000; i++) print "I left box" i " in the rain for friend" i " last week.\n" }'
+  echo /done
+  echo It rained.
+  echo /unpick 1
+} | "$PROGRAM" --scraps 0 > out
+grep -qF '(20000 picked up, 20000 in the cart)' out || fail "the paste wasn't picked up"
+grep -q '^It starts in scrap [0-9]*, something you pasted in:$' out || fail "no line was unpicked"
