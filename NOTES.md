@@ -1,9 +1,9 @@
 # Notes
 
 ## Open questions about the spec
-- **What is a "stretch" of text?** Here it's three words in a row, whatever their capitals and
-  punctuation. It counts as used even when another scrap has the same words, so pasting a note twice
-  doesn't get it said twice.
+- **What is a "stretch" of text?** Here it's three words in a row of one piece, whatever their
+  capitals and punctuation. It counts as used even when another scrap has the same words, so pasting
+  a note twice doesn't get it said twice. Words that meet across a join aren't a stretch.
 - **Is a line break a join?** Here it isn't. Each line has one join, and the next line starts afresh.
 - **Does the rest of a used scrap stay?** Here it doesn't: the whole scrap leaves the cart.
 - **Must every scrap in a poem touch on what you said?** Here it must. If some do but he can't join
@@ -17,3 +17,17 @@
 5. A poem is made of scraps that touch on what I said. When none remains he says so, and he never
    says so while one does.
 6. Any line of the night can be unpicked, and shows the scraps that it really came from.
+
+## Other rules
+- A scrap touches on what you said if it has a form of one of your words, or a word from the same
+  paragraph of words/topics.txt. Small words, such as "the" and "today", don't count, though a line
+  can turn on one. Only English has forms and topics.
+- A join needs the very same word, apart from capitals. It's said once, in the first scrap's spelling.
+- A piece has three to nine words. So a scrap of one or two stays in the cart, and is never said.
+- He takes a clumsy first line over none, but ends a poem early rather than add one.
+- Each of your sentences is a scrap of its own, and falls in after he has answered it, poem or not.
+- Lines and scraps are numbered through the whole night.
+- A line that starts with `/` is a command, and never falls into the cart. During a paste it's text,
+  unless it's `/done` or `/quit`.
+- Control characters and bytes that aren't UTF-8 are shown as U+FFFD.
+- A generated sentence or item comes up again only after all the others of its kind have.
