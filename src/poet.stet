@@ -1,6 +1,7 @@
 // Answers what the sweeper was told with a poem, if the cart can supply one.
 import ./cart { Cart }
 import ./ear
+import ./rummage
 import ./subject { Subject }
 
 const longest_poem = 4
@@ -77,5 +78,6 @@ fn add_line(edit cart: Cart, relevant: Set<Size>, subject: Subject, first_line: 
     if is_on_subject and cart.recite(line) { return true }
   }
 
-  false
+  // His ear tries only the most promising pieces, so it can overlook the one line that there is.
+  is_first and rummage.find_line(cart, unused) is some(line) and cart.recite(line)
 }

@@ -16,6 +16,12 @@ test "he won't pad a lone scrap with one that's beside the point" {
   expect tell(edit cart, "rain") == :nothing_joins and cart.remaining() == 2
 }
 
+test "he finds the only line, though the pieces that sound best repeat a stretch" {
+  var cart = cart_of(["the rain the", "all night the rain the wind"])
+  expect tell(edit cart, "rain") == :poem
+  expect cart.lines.map(line => text.quote(line.words())) == ["all night the rain the"]
+}
+
 test "a poor line is better than none, but doesn't lengthen a poem" {
   var cart = cart_of(["rain of a the", "x. y. rain", "storm of an a", "p. q. storm"])
   expect tell(edit cart, "rain") == :poem and cart.lines.size == 1

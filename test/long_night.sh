@@ -20,3 +20,12 @@ tail -n 5 out | grep -q 'nothing that will join up' || fail "the rain never ran 
 } | "$PROGRAM" --scraps 0 > out
 grep -qF '(20000 picked up, 20000 in the cart)' out || fail "the paste wasn't picked up"
 grep -q '^It starts in scrap [0-9]*, something you pasted in:$' out || fail "no line was unpicked"
+
+# Before he says that nothing joins, he has to rule out every pair of 60,000 like stretches.
+{
+  echo /paste
+  awk 'BEGIN { for (i = 0; i < 20000; i++) print "rain rain rain rain rain\n" }'
+  echo /done
+  echo rain
+} | timeout 30 "$PROGRAM" --scraps 0 > out || fail "the full search was too slow"
+grep -q 'nothing that will join up' out || fail "a stretch was joined to itself"
