@@ -63,7 +63,12 @@ pub fn Cart.holds(self, scrap: Size) -> Bool {
 }
 
 pub fn Cart.remaining(self) -> Int { @scraps.size - @used.size }
-pub fn Cart.has_said(self, stretch: Stretch) -> Bool { @said.has(stretch) }
+
+pub fn Cart.has_said(self, stretch: Stretch) -> Bool {
+  claim result == any line in @lines { stretches_in(line).has(stretch) }
+
+  @said.has(stretch)
+}
 
 pub fn Cart.gather(edit self, take scrap: Scrap) {
   claim @scraps == old @scraps + [old scrap] and @lines == old @lines
@@ -142,7 +147,23 @@ fn has_repeat(stretches: [Stretch]) -> Bool {
   false
 }
 
+// In a line that the cart allows, the stretches on each side of the join are unsaid and different.
+pub proof fn Cart.join_is_unsaid(self, line: Line) {
+  require @allows(line)
+
+  spec (head, tail) = (line.head, line.tail)
+  claim head.words.size >= 3 and tail.words.size >= 3
+  claim not @has_said(stretch_at(head.words, head.words.size - 3))
+  claim not @has_said(stretch_at(tail.words, 0))
+  claim stretch_at(head.words, head.words.size - 3) != stretch_at(tail.words, 0)
+
+  prove stretches_in(line)[head.words.size - 3] == stretch_at(head.words, head.words.size - 3)
+  prove stretches_in(line)[head.words.size - 2] == stretch_at(tail.words, 0)
+}
+
 // The rules, as the claims state them.
+
+pub spec fn Cart.allows(self, line: Line) -> Bool { keeps_the_rules(@scraps, @lines, line) }
 
 spec fn keeps_the_rules(scraps: [Scrap], earlier_lines: [Line], line: Line) -> Bool {
   is_cut_from(scraps, line.head)

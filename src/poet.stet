@@ -1,5 +1,5 @@
 // Answers what the sweeper was told with a poem, if the cart can supply one.
-import ./cart { Cart }
+import ./cart { Cart, Line }
 import ./ear
 import ./rummage
 import ./subject { Subject }
@@ -13,6 +13,9 @@ pub fn answer(edit cart: Cart, subject: Subject) -> Answer {
   // He says that nothing relevant remains just when that's so.
   claim (result == :nothing_relevant)
     == every scrap in 0..cart.scraps.size { not is_relevant(old cart, scrap, subject) }
+
+  // He gives a poem just when the rules allow a line from two relevant scraps.
+  claim (result == :poem) == any line: Line { could_say(old cart, line, subject) }
 
   // A poem is short, and any other answer uses nothing up.
   claim (result == :poem) == (cart.lines.size > old cart.lines.size)
@@ -40,6 +43,12 @@ spec fn is_relevant(cart: Cart, scrap: Size, subject: Subject) -> Bool {
   cart.holds(scrap) and subject.is_touched_by(cart.scraps[scrap].passage.words)
 }
 
+spec fn could_say(cart: Cart, line: Line, subject: Subject) -> Bool {
+  cart.allows(line)
+    and is_relevant(cart, line.head.scrap, subject)
+    and is_relevant(cart, line.tail.scrap, subject)
+}
+
 fn relevant_scraps(cart: Cart, subject: Subject) -> Set<Size> {
   claim every scrap: Size { result.has(scrap) == is_relevant(cart, scrap, subject) }
 
@@ -62,10 +71,19 @@ fn add_line(edit cart: Cart, relevant: Set<Size>, subject: Subject, first_line: 
   claim if result {
     cart.lines.last() is some(line)
       and cart.lines == old cart.lines + [line]
+      and (old cart).allows(line)
       and relevant.has(line.head.scrap)
       and relevant.has(line.tail.scrap)
   } else {
     cart.lines == old cart.lines
+  }
+
+  claim if not result and old cart.lines.size == first_line {
+    every line: Line {
+      not ((old cart).allows(line)
+        and relevant.has(line.head.scrap)
+        and relevant.has(line.tail.scrap))
+    }
   }
 
   is_first = cart.lines.size == first_line
