@@ -117,10 +117,19 @@ fn Line.is_joined(self) -> Bool {
 // Returns the words as they're said. The shared one has the head's spelling and the tail's
 // punctuation.
 pub fn Line.words(self) -> List<Word> {
-  require @is_joined()
+  require @is_joined(), @tail.words.size > 1
+  claim result.map(word => word.key) == (@head.words + @tail.words[1..]).map(word => word.key)
+  claim text.quoted(result, " ") == @spoken()
 
   shared_at = @head.words.size - 1
   shared_word = Word { ..@head.words[shared_at], gap: @tail.words[0].gap }
+  spec (before, after) = (@head.words[..shared_at], @tail.words[1..@tail.words.size - 1])
+  prove (before + [shared_word] + @tail.words[1..])[..before.size + 1 + after.size]
+    == before + [shared_word] + after
+  prove text.written(before + [shared_word] + after, " ")
+    == text.written(before, " ") + text.written([shared_word], " ") + text.written(after, " ")
+  prove text.quoted(@tail.words[1..], " ")
+    == text.written(after, " ") + @tail.words[@tail.words.size - 1].spelling.bytes
   @head.words[..shared_at] + [shared_word] + @tail.words[1..]
 }
 
@@ -147,6 +156,15 @@ fn has_repeat(stretches: [Stretch]) -> Bool {
   false
 }
 
+// He never says the same words in two lines of a night, wherever their joins fall.
+pub proof fn Cart.never_repeats_a_line(self, earlier: Size, later: Size) {
+  require earlier < later < @lines.size
+  claim @lines[earlier].words().map(word => word.key) != @lines[later].words().map(word => word.key)
+
+  prove stretches_in(@lines[earlier])[0] == stretch_at(@lines[earlier].words(), 0)
+  prove stretches_in(@lines[later])[0] == stretch_at(@lines[later].words(), 0)
+}
+
 // In a line that the cart allows, the stretches on each side of the join are unsaid and different.
 pub proof fn Cart.join_is_unsaid(self, line: Line) {
   require @allows(line)
@@ -164,6 +182,14 @@ pub proof fn Cart.join_is_unsaid(self, line: Line) {
 // The rules, as the claims state them.
 
 pub spec fn Cart.allows(self, line: Line) -> Bool { keeps_the_rules(@scraps, @lines, line) }
+
+// The whole head, and then the tail from just after its first word, which the head has ended on.
+pub spec fn Line.spoken(self) -> [u8] {
+  first = @tail.words.first() else return []
+  text.quoted(@head.words, " ")
+    + first.gap.bytes.replace("\n", " ")
+    + text.quoted(@tail.words[1..], " ")
+}
 
 spec fn keeps_the_rules(scraps: [Scrap], earlier_lines: [Line], line: Line) -> Bool {
   is_cut_from(scraps, line.head)

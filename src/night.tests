@@ -22,6 +22,24 @@ test "a line can be unpicked after later poems" {
   }
 }
 
+test "a line break is a space in the line, and a slash where it's unpicked" {
+  var night = Night(1, 0)
+  for line in ["/paste", "--", "Oh!", "I waited in the rain", "again", "", "rain", "for roses"] {
+    _ = night.hear(line)
+  }
+
+  _ = night.reply("/done")
+  _ = night.reply("storm")
+  expect night.reply("/unpick") == """
+       1  I waited in the rain for roses
+
+    It starts in scrap 1, something you pasted in:
+          -- / Oh! / [I waited in the rain] / again
+    and turns on "rain" into scrap 2, something you pasted in:
+          [rain / for roses]
+    """
+}
+
 test "unpicking shows just the near part of a long scrap" {
   var night = Night(1, 0)
   padding = "la, ".repeat(100)

@@ -1,16 +1,41 @@
 // Puts lines and scraps into words for the terminal.
 import ./cart { Cart, Piece }
-import ./text { Word }
+import ./text { Passage }
 
 // How many words of a long scrap are shown on each side of a piece.
 const context_words = 25
 
-// Lines and scraps are numbered from 1, through the whole night.
-fn numbered(at: Size, words: Str) -> Text { "{"{at + 1}".pad_start(4)}  {words}" }
+// What a scrap's line breaks are shown as.
+const line_break = " / "
 
-pub fn line(cart: Cart, at: Size) -> Text { numbered(at, text.quote(cart.lines[at].words())) }
+// Lines and scraps are numbered from 1, through the whole night.
+fn margin(at: Size) -> Text {
+  claim result == signed_decimal(at + 1).pad_start(4, ' ') + "  "
+
+  "{at + 1}".pad_start(4) + "  "
+}
+
+pub fn line(cart: Cart, at: Size) -> Text {
+  require at < cart.lines.size
+
+  // He speaks the head and then the tail, with the shared word once, and nothing else.
+  claim result == margin(at).bytes + cart.lines[at].spoken()
+
+  margin(at) + text.quote(cart.lines[at].words())
+}
 
 pub fn unpicked(cart: Cart, at: Size) -> List<Text> {
+  require at < cart.lines.size
+
+  // It repeats the line, names the scraps that its pieces are from, and brackets those pieces.
+  spec said = cart.lines[at]
+  claim result.size == 6 and result[0] == line(cart, at)
+  claim result[2] == "It starts in {origin(cart, said.head)}:"
+  claim result[3] == "      {in_context(cart, said.head)}"
+  claim result[4]
+    == "and turns on \"{said.tail.words[0].spelling}\" into {origin(cart, said.tail)}:"
+  claim result[5] == "      {in_context(cart, said.tail)}"
+
   (head, tail) = (cart.lines[at].head, cart.lines[at].tail)
   [
     line(cart, at),
@@ -27,31 +52,44 @@ pub fn contents(cart: Cart) -> List<Text> {
   for at, scrap in cart.scraps {
     if not cart.holds(at) { continue }
 
-    writing = on_one_line(scrap.passage.opening + written(scrap.passage.words))
-    listed.push(numbered(at, "{scrap.source.description}: {writing}"))
+    writing = on_one_line(scrap.passage.opening) + text.write(scrap.passage.words, line_break)
+    listed.push("{margin(at)}{scrap.source.description}: {writing.trim()}")
   }
 
   listed
 }
 
 fn origin(cart: Cart, piece: Piece) -> Text {
+  spec source = cart.scraps[piece.scrap].source
+  claim result == "scrap ".bytes + signed_decimal(piece.scrap + 1) + ", " + source.description
+
   "scrap {piece.scrap + 1}, {cart.scraps[piece.scrap].source.description}"
 }
 
 // Returns the piece's scrap, with brackets around the piece.
 fn in_context(cart: Cart, piece: Piece) -> Text {
-  passage = cart.scraps[piece.scrap].passage
-  before = passage.words[..piece.start]
-  after = passage.words[piece.start + piece.words.size..]
-  (last, inner) = (piece.words[piece.words.size - 1], piece.words[..piece.words.size - 1])
-  var shown: Text = if before.size > context_words { "… " } else { passage.opening }
-  shown.add(written(before.last_items(context_words)))
-  shown.add("[{written(inner)}{last.spelling}]{last.gap}")
-  shown.add(written(after.first_items(context_words)))
-  if after.size > context_words { shown.add("…") }
+  claim result
+    == lead_up(cart.scraps[piece.scrap].passage, piece.start).bytes
+      + "["
+      + text.quoted(piece.words, " / ")
+      + "]"
+      + follow_on(cart.scraps[piece.scrap].passage, piece.start + piece.words.size).bytes
 
-  on_one_line(shown)
+  passage = cart.scraps[piece.scrap].passage
+  end = piece.start + piece.words.size
+  "{lead_up(passage, piece.start)}[{text.quote(piece.words, line_break)}]{follow_on(passage, end)}"
 }
 
-fn written(words: [Word]) -> Text { words.map(word => word.spelling + word.gap).join("") }
-fn on_one_line(writing: Str) -> Text { writing.trim().replace("\n", " / ") }
+fn lead_up(passage: Passage, start: Size) -> Text {
+  opening = if start > context_words { "… " } else { on_one_line(passage.opening) }
+  opening + text.write(passage.words[..start].last_items(context_words), line_break)
+}
+
+fn follow_on(passage: Passage, end: Size) -> Text {
+  after = passage.words[end..]
+  gap = on_one_line(passage.words[end - 1].gap)
+  shown = gap + text.write(after.first_items(context_words), line_break)
+  if after.size > context_words { "{shown}…" } else { shown.trim_end() }
+}
+
+fn on_one_line(writing: Str) -> Text { writing.replace("\n", line_break) }

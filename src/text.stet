@@ -82,13 +82,36 @@ pub fn Passage.sentences(self) -> List<Passage> {
   sentences
 }
 
-// Returns the words on one line, with the punctuation between them and none after the last.
-pub fn quote(words: [Word]) -> Text {
-  var quoted = ""
+// Returns the words on one line, each with the punctuation after it.
+pub fn write(words: [Word], line_break: Str) -> Text {
+  claim result == written(words, line_break)
+
+  var writing = ""
   for at, word in words {
-    quoted.add(word.spelling)
-    if at < words.size - 1 { quoted.add(word.gap.replace("\n", " ")) }
+    invariant writing == written(words[..at], line_break)
+
+    writing.add(word.spelling)
+    writing.add(word.gap.replace("\n", line_break))
   }
 
-  quoted
+  writing
+}
+
+// Returns the words on one line, with the punctuation between them and none after the last.
+pub fn quote(words: [Word], line_break: Str = " ") -> Text {
+  claim result == quoted(words, line_break)
+
+  last = words.last() else return ""
+  write(words[..words.size - 1], line_break) + last.spelling
+}
+
+// The terms that the claims use.
+
+pub spec fn written(words: [Word], line_break: [u8]) -> [u8] {
+  words.flat_map(word => word.spelling.bytes + word.gap.bytes.replace("\n", line_break))
+}
+
+pub spec fn quoted(words: [Word], line_break: [u8]) -> [u8] {
+  last = words.last() else return []
+  written(words[..words.size - 1], line_break) + last.spelling.bytes
 }
