@@ -46,6 +46,7 @@ pub type Cart {
   claim every scrap in @used {
     any line in @lines { draws_on(line, scrap) }
   }
+  claim @used.size == 2 * @lines.size
   claim every line in @lines {
     every stretch in stretches_in(line) { @said.has(stretch) }
   }
@@ -57,12 +58,18 @@ pub fn Cart.new() -> Cart { Cart {} }
 
 // Returns true if the scrap is still in the cart.
 pub fn Cart.holds(self, scrap: Size) -> Bool {
-  claim result == (scrap < @scraps.size and not any line in @lines { draws_on(line, scrap) })
+  claim result == (scrap < @scraps.size and is_unused(@lines, scrap))
 
   scrap < @scraps.size and not @used.has(scrap)
 }
 
-pub fn Cart.remaining(self) -> Int { @scraps.size - @used.size }
+pub fn Cart.remaining(self) -> Int {
+  claim result == range_list(0, @scraps.size).count(scrap => is_unused(@lines, scrap))
+  claim result == @scraps.size - 2 * @lines.size
+
+  proof count_unused(@lines, @scraps.size)
+  @scraps.size - @used.size
+}
 
 pub fn Cart.has_said(self, stretch: Stretch) -> Bool {
   claim result == any line in @lines { stretches_in(line).has(stretch) }
@@ -156,6 +163,37 @@ fn has_repeat(stretches: [Stretch]) -> Bool {
   false
 }
 
+// Each line takes two more scraps out of the count.
+proof fn count_unused(lines: [Line], scraps: Int) {
+  require scraps >= 0
+  require every line in lines {
+    line.head.scrap < scraps and line.tail.scrap < scraps and line.head.scrap != line.tail.scrap
+  }
+
+  require every later in 0..lines.size, earlier in 0..later {
+    not draws_on(lines[earlier], lines[later].head.scrap)
+      and not draws_on(lines[earlier], lines[later].tail.scrap)
+  }
+
+  claim range_list(0, scraps).count(scrap => is_unused(lines, scrap)) == scraps - 2 * lines.size
+
+  if lines.last() is some(last) {
+    spec earlier = lines[..lines.size - 1]
+    count_unused(earlier, scraps)
+    prove is_unused(earlier, last.head.scrap) and is_unused(earlier, last.tail.scrap)
+    prove every scrap in 0..scraps {
+      is_unused(lines, scrap) == (is_unused(earlier, scrap) and not draws_on(last, scrap))
+    }
+
+    prove every end in 0..=scraps {
+      range_list(0, end).count(scrap => is_unused(lines, scrap))
+        == range_list(0, end).count(scrap => is_unused(earlier, scrap))
+          - (if last.head.scrap < end { 1 } else { 0 })
+          - (if last.tail.scrap < end { 1 } else { 0 })
+    }
+  }
+}
+
 // He never says the same words in two lines of a night, wherever their joins fall.
 pub proof fn Cart.never_repeats_a_line(self, earlier: Size, later: Size) {
   require earlier < later < @lines.size
@@ -223,6 +261,10 @@ spec fn have_nothing_in_common(earlier: Line, later: Line) -> Bool {
   not draws_on(earlier, later.head.scrap)
     and not draws_on(earlier, later.tail.scrap)
     and every stretch in stretches_in(later) { not stretches_in(earlier).has(stretch) }
+}
+
+pub spec fn is_unused(lines: [Line], scrap: Int) -> Bool {
+  not any line in lines { draws_on(line, scrap) }
 }
 
 pub spec fn draws_on(line: Line, scrap: Int) -> Bool {

@@ -1,5 +1,5 @@
 // Puts lines and scraps into words for the terminal.
-import ./cart { Cart, Piece }
+import ./cart { Cart, Piece, Scrap, is_unused }
 import ./text { Passage }
 
 // How many words of a long scrap are shown on each side of a piece.
@@ -48,15 +48,27 @@ pub fn unpicked(cart: Cart, at: Size) -> List<Text> {
 }
 
 pub fn contents(cart: Cart) -> List<Text> {
+  // It lists just the scraps that no line has used, once each and in order.
+  spec unused = range_list(0, cart.scraps.size).filter(at => is_unused(cart.lines, at))
+  claim result.size == unused.size == cart.remaining()
+  claim every row, at in unused { result[row] == entry(at, cart.scraps[at]) }
+
   var listed = List<Text>()
   for at, scrap in cart.scraps {
-    if not cart.holds(at) { continue }
+    spec done = range_list(0, at).filter(other => is_unused(cart.lines, other))
 
-    writing = on_one_line(scrap.passage.opening) + text.write(scrap.passage.words, line_break)
-    listed.push("{margin(at)}{scrap.source.description}: {writing.trim()}")
+    invariant listed.size == done.size
+    invariant every row, other in done { listed[row] == entry(other, cart.scraps[other]) }
+
+    if cart.holds(at) { listed.push(entry(at, scrap)) }
   }
 
   listed
+}
+
+fn entry(at: Size, scrap: Scrap) -> Text {
+  writing = on_one_line(scrap.passage.opening) + text.write(scrap.passage.words, line_break)
+  "{margin(at)}{scrap.source.description}: {writing.trim()}"
 }
 
 fn origin(cart: Cart, piece: Piece) -> Text {
