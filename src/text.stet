@@ -18,18 +18,18 @@ const stops = ascii_set(".?!")
 
 pub fn read(writing: Str) -> Passage {
   chars = tidy(writing).char_list()
-  var passage = Passage { opening: "", words: [] }
+  var passage = Passage { opening: "", words: [] }, was_in_word = false
   for at, char in chars {
-    if not is_in_word(chars, at) {
+    if not is_in_word(chars, at, was_in_word) {
+      was_in_word = false
       edit gap = if edit passage.words.last() is some(word) { word.gap } else { passage.opening }
       gap.push_char(char)
       continue
     }
 
-    if at == 0 or not is_in_word(chars, at - 1) {
-      passage.words.push(Word { spelling: "", key: "", gap: "" })
-    }
+    if not was_in_word { passage.words.push(Word { spelling: "", key: "", gap: "" }) }
 
+    was_in_word = true
     passage.words[passage.words.size - 1].spelling.push_char(char)
   }
 
@@ -49,16 +49,16 @@ fn tidy(writing: Str) -> Text {
 }
 
 // Some punctuation is part of a word when it's in the middle: "don't", "half-price", "6:15".
-fn is_in_word(chars: [Char], at: Size) -> Bool {
+fn is_in_word(chars: [Char], at: Size, follows_word: Bool) -> Bool {
   char = chars[at]
   if is_letter_or_digit(char) { return true }
 
   before = if at > 0 { chars[at - 1] } else { ' ' }
   after = if at + 1 < chars.size { chars[at + 1] } else { ' ' }
   match char {
-    '\'' | '’' | '-' | '.' => is_letter_or_digit(before) and is_letter_or_digit(after)
+    '\'' | '’' | '-' | '.' => follows_word and is_letter_or_digit(after)
     ':' | ',' => before.is_digit() and after.is_digit()
-    else => is_accent(char) and (is_letter_or_digit(before) or is_accent(before))
+    else => follows_word and is_accent(char)
   }
 }
 

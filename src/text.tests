@@ -14,6 +14,11 @@ test "punctuation parts words, unless it's in the middle of one" {
 test "a word is the same whatever its capitals, its apostrophe or how its accent was typed" {
   expect keys("CAFÉ don’t") == keys("cafe\u{301} Don't")
   expect keys("café") != keys("cafe")
+  expect keys("cafe\u{301}'s cafe\u{301}-bar") == keys("café's café-bar")
+}
+
+test "accents with no letter under them aren't a word" {
+  expect keys("\u{301}\u{301} ❤\u{fe0f}\u{fe0f}rain") == ["rain"]
 }
 
 test "a quotation keeps its spelling and inner punctuation, on one line" {
