@@ -70,16 +70,30 @@ pub fn Word.ends_sentence(self) -> Bool {
 }
 
 pub fn Passage.sentences(self) -> List<Passage> {
-  var sentences = List<Passage>(), start = 0
+  var sentences = List<Passage>(), start = 0, opening = @opening
   for at, word in @words {
-    if word.ends_sentence() or at == @words.size - 1 {
-      opening = if start == 0 { @opening } else { "" }
-      sentences.push(Passage { opening, words: @words[start..at + 1] })
+    if at == @words.size - 1 {
+      sentences.push(Passage { opening, words: @words[start..] })
+    } else if word.ends_sentence() {
+      (closing, next_opening) = part_gap(word.gap)
+      sentences.push(Passage {
+        opening,
+        words: @words[start..at] + [Word { ..word, gap: closing }],
+      })
+
+      opening = next_opening
       start = at + 1
     }
   }
 
   sentences
+}
+
+// Parts the gap between two sentences. What follows its last space, such as a quotation mark, opens
+// the second.
+fn part_gap(gap: Str) -> (Str, Str) {
+  space = gap.bytes.find_last(' ') else return (gap, "")
+  (gap[..space + 1], gap[space + 1..])
 }
 
 // Returns the words on one line, each with the punctuation after it.

@@ -35,9 +35,20 @@ test "sentences end at a stop, but not after a title or inside a number" {
   expect sentences("...").is_empty()
 }
 
+fn in_full(passage: Passage) -> Text { passage.opening + write(passage.words, "\n") }
+
+test "a sentence keeps the marks that open it" {
+  expect read(`Hello. "Is it you?" (I asked.) ¿Qué?No`).sentences().map(in_full)
+    == ["Hello. ", `"Is it you?" `, "(I asked.) ", "¿Qué?", "No"]
+}
+
 test "reading loses nothing" (writing: Text) {
   passage = read(writing)
   expect passage.opening + passage.words.map(word => word.spelling + word.gap).join("")
     == tidy(writing)
-  expect passage.sentences().flat_map(sentence => sentence.words) == passage.words
+
+  parted = passage.sentences()
+  expect parted.flat_map(sentence => sentence.words.map(word => (word.spelling, word.key)))
+    == passage.words.map(word => (word.spelling, word.key))
+  if not passage.words.is_empty() { expect parted.map(in_full).join("") == tidy(writing) }
 }
