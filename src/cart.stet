@@ -84,6 +84,16 @@ pub fn Cart.gather(edit self, take scrap: Scrap) {
   @scraps.push(scrap)
 }
 
+pub fn Cart.gather_all(edit self, source: Source, take passages: List<Passage>) {
+  claim has_fallen_in(old self, self, source, old passages) and @lines == old @lines
+
+  for at, passage in take passages {
+    invariant has_fallen_in(old self, self, source, (old passages)[..at]) and @lines == old @lines
+
+    @gather(Scrap { source, passage })
+  }
+}
+
 // Adds the line to the night's, and takes its scraps out of the cart. Returns false, and changes
 // nothing, if the line would break a rule.
 pub fn Cart.recite(edit self, line: Line) -> Bool {
@@ -220,6 +230,12 @@ pub proof fn Cart.join_is_unsaid(self, line: Line) {
 // The rules, as the claims state them.
 
 pub spec fn Cart.allows(self, line: Line) -> Bool { keeps_the_rules(@scraps, @lines, line) }
+
+// The cart has gained a scrap for each passage, and no others, and all of them are still unused.
+pub spec fn has_fallen_in(before: Cart, after: Cart, source: Source, passages: [Passage]) -> Bool {
+  after.scraps == before.scraps + passages.map(passage => Scrap { source, passage })
+    and every scrap in before.scraps.size..after.scraps.size { is_unused(after.lines, scrap) }
+}
 
 // The whole head, and then the tail from just after its first word, which the head has ended on.
 pub spec fn Line.spoken(self) -> [u8] {

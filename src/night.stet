@@ -1,6 +1,6 @@
 // One night's conversation. It takes a line that was typed, and returns the lines to print.
 import unicode
-import ./cart { Cart, Scrap }
+import ./cart { Cart, has_fallen_in }
 import ./poet
 import ./show
 import ./street { Street }
@@ -25,6 +25,10 @@ pub type Night {
   pasting: List<Text>? = none,  // the lines since /paste, until /done
   pub readonly is_over: Bool = false,
 }
+  // Nothing that's typed can change a scrap or a line, so a line always unpicks the same way.
+  claim every method {
+    (old @cart.scraps).is_prefix_of(@cart.scraps) and (old @cart.lines).is_prefix_of(@cart.lines)
+  }
 
 pub fn Night.new(seed: u64, scraps: Size) -> Night {
   var night = Night { cart: Cart(), street: Street(seed) }
@@ -46,6 +50,14 @@ pub fn Night.farewell(edit self) -> List<Text> {
 }
 
 pub fn Night.hear(edit self, typed: Str) -> List<Text> {
+  // Outside a paste, all that isn't a command falls into the cart. Nothing else uses a scrap up.
+  spec said = unicode.trim(typed)
+  claim if old @pasting is none and not said.is_empty() and not said.starts_with("/") {
+    has_fallen_in(old @cart, @cart, :yours, text.read(said).sentences())
+  } else {
+    @cart.lines == old @cart.lines
+  }
+
   line = unicode.trim(typed)
   if line == "/quit" {
     @is_over = true
@@ -89,6 +101,8 @@ fn Night.obey(edit self, command: [Str]) -> List<Text> {
 
 // What he's told falls in after he has answered, so that he doesn't just say it back.
 fn Night.talk(edit self, told: Passage) -> List<Text> {
+  claim has_fallen_in(old @cart, @cart, :yours, told.sentences())
+
   first_line = @cart.lines.size
   answer = poet.answer(edit @cart, Subject.of(told))
   said = @cart.lines.size - first_line
@@ -100,7 +114,7 @@ fn Night.talk(edit self, told: Passage) -> List<Text> {
 
   used = 2 * said
   sentences = told.sentences()
-  for sentence in sentences { @cart.gather(Scrap { source: :yours, passage: sentence }) }
+  @cart.gather_all(:yours, sentences)
 
   reply.push("({used} used, {sentences.size} of yours picked up, {@cart.remaining()} in the cart)")
   reply
@@ -121,16 +135,18 @@ fn Night.finish_pasting(edit self) -> List<Text> {
 
 // Each paragraph that has a word in it is a scrap.
 fn Night.paste(edit self, lines: [Text]) -> List<Text> {
-  before = @cart.scraps.size
-  for paragraph in lines.split_where(line => line.is_empty()) {
-    passage = text.read(paragraph.join("\n"))
-    if not passage.words.is_empty() { @cart.gather(Scrap { source: :pasted, passage }) }
-  }
+  claim has_fallen_in(old @cart, @cart, :pasted, text.read_paragraphs(lines))
+  claim @cart.lines == old @cart.lines
 
-  ["({@cart.scraps.size - before} picked up, {@cart.remaining()} in the cart)"]
+  passages = text.read_paragraphs(lines)
+  picked_up = passages.size
+  @cart.gather_all(:pasted, passages)
+  ["({picked_up} picked up, {@cart.remaining()} in the cart)"]
 }
 
 fn Night.sweep(edit self, scraps: Size) {
+  claim @cart.scraps.size == old @cart.scraps.size + scraps and @cart.lines == old @cart.lines
+
   for _ in 0..scraps { @cart.gather(@street.find_scrap()) }
 }
 

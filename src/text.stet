@@ -38,6 +38,14 @@ pub fn read(writing: Str) -> Passage {
   passage
 }
 
+// Reads each run of lines that aren't empty, and leaves out any that has no word in it.
+pub fn read_paragraphs(lines: [Text]) -> List<Passage> {
+  var passages =
+    lines.split_where(line => line.is_empty()).map(paragraph => read(paragraph.join("\n")))
+  passages.retain(passage => not passage.words.is_empty())
+  passages
+}
+
 // Evens out the spaces, and replaces anything that a terminal would take as an instruction.
 fn tidy(writing: Str) -> Text {
   var tidied = ""
@@ -70,10 +78,32 @@ pub fn Word.ends_sentence(self) -> Bool {
 }
 
 pub fn Passage.sentences(self) -> List<Passage> {
+  // Every word is in one sentence, in its place, and a sentence runs on until a word ends it.
+  claim result.flat_map(sentence => bare(sentence.words)) == bare(@words)
+  claim every sentence in result { is_one_sentence(sentence.words) }
+  claim result.size
+    == if @words.is_empty() {
+      0
+    } else {
+      @words[..@words.size - 1].count(word => word.ends_sentence()) + 1
+    }
+
   var sentences = List<Passage>(), start = 0, opening = @opening
   for at, word in @words {
+    invariant start <= at and (at < @words.size or start == at)
+    invariant sentences.flat_map(sentence => bare(sentence.words)) == bare(@words[..start])
+    invariant every sentence in sentences { is_one_sentence(sentence.words) }
+    invariant every other in @words[start..at] { not other.ends_sentence() }
+    invariant sentences.size
+      == if at == @words.size and at > 0 {
+        @words[..at - 1].count(other => other.ends_sentence()) + 1
+      } else {
+        @words[..at].count(other => other.ends_sentence())
+      }
+
     if at == @words.size - 1 {
       sentences.push(Passage { opening, words: @words[start..] })
+      start = at + 1
     } else if word.ends_sentence() {
       (closing, next_opening) = part_gap(word.gap)
       sentences.push(Passage {
@@ -128,4 +158,11 @@ pub spec fn written(words: [Word], line_break: [u8]) -> [u8] {
 pub spec fn quoted(words: [Word], line_break: [u8]) -> [u8] {
   last = words.last() else return []
   written(words[..words.size - 1], line_break) + last.spelling.bytes
+}
+
+// The words without their punctuation.
+spec fn bare(words: [Word]) -> [(Text, Text)] { words.map(word => (word.spelling, word.key)) }
+
+spec fn is_one_sentence(words: [Word]) -> Bool {
+  words.size > 0 and every word in words[..words.size - 1] { not word.ends_sentence() }
 }
