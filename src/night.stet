@@ -18,6 +18,8 @@ const help: List<Text> = [
 ]
 
 const scraps_per_sweep = 100
+const nothing_relevant = "\"Nothing left in the cart touches on that,\" he says."
+const nothing_joins = "\"I've a little on that,\" he says, \"but nothing that will join up.\""
 
 pub type Night {
   cart: Cart,
@@ -54,6 +56,8 @@ pub fn Night.hear(edit self, typed: Str) -> List<Text> {
   spec said = unicode.trim(typed)
   claim if old @pasting is none and not said.is_empty() and not said.starts_with("/") {
     has_fallen_in(old @cart, @cart, :yours, text.read(said).sentences())
+      and result.size > 2
+      and is_reply(result[1..result.size - 1], old @cart, @cart, Subject.of(text.read(said)))
   } else {
     @cart.lines == old @cart.lines
   }
@@ -102,14 +106,15 @@ fn Night.obey(edit self, command: [Str]) -> List<Text> {
 // What he's told falls in after he has answered, so that he doesn't just say it back.
 fn Night.talk(edit self, told: Passage) -> List<Text> {
   claim has_fallen_in(old @cart, @cart, :yours, told.sentences())
+  claim is_reply(result, old @cart, @cart, Subject.of(told))
 
   first_line = @cart.lines.size
   answer = poet.answer(edit @cart, Subject.of(told))
   said = @cart.lines.size - first_line
   var reply: List<Text> = match answer {
     :poem => List<Text>.filled_by(said, at => show.line(@cart, first_line + at)) + [""]
-    :nothing_relevant => ["\"Nothing left in the cart touches on that,\" he says."]
-    :nothing_joins => ["\"I've a little on that,\" he says, \"but nothing that will join up.\""]
+    :nothing_relevant => [nothing_relevant]
+    :nothing_joins => [nothing_joins]
   }
 
   used = 2 * said
@@ -121,6 +126,10 @@ fn Night.talk(edit self, told: Passage) -> List<Text> {
 }
 
 fn Night.unpick(self, number: Int?) -> List<Text> {
+  claim if number is some(chosen) and 1 <= chosen <= @cart.lines.size {
+    result == show.unpicked(@cart, chosen - 1)
+  }
+
   said = @cart.lines.size
   if said == 0 { return ["He hasn't said a line yet."] }
   if number is some(chosen) and 1 <= chosen <= said { return show.unpicked(@cart, chosen - 1) }
@@ -151,3 +160,33 @@ fn Night.sweep(edit self, scraps: Size) {
 }
 
 fn Night.stock(self) -> Text { @cart.remaining().with_noun("scrap", "scraps") }
+
+// The terms that the claims use.
+
+// He prints every line that he has just made, or else the true reason why there's none. Then he
+// counts the scraps that were used, picked up and left.
+spec fn is_reply(reply: [Text], before: Cart, after: Cart, subject: Subject) -> Bool {
+  said = after.lines.size - before.lines.size
+  is_answer = if poet.has_nothing_relevant(before, subject) {
+    said == 0 and reply.size == 2 and reply[0] == nothing_relevant
+  } else if not poet.has_a_line(before, subject) {
+    said == 0 and reply.size == 2 and reply[0] == nothing_joins
+  } else {
+    said > 0
+      and reply.size == said + 2
+      and reply[said] == ""
+      and every at in before.lines.size..after.lines.size {
+        reply[at - before.lines.size] == show.numbered(at, after.lines[at])
+      }
+  }
+
+  is_answer
+    and reply[reply.size - 1]
+      == "(".bytes
+        + signed_decimal(2 * said)
+        + " used, "
+        + signed_decimal(after.scraps.size - before.scraps.size)
+        + " of yours picked up, "
+        + signed_decimal(after.scraps.size - 2 * after.lines.size)
+        + " in the cart)"
+}

@@ -11,11 +11,10 @@ pub type Answer = poem | nothing_relevant | nothing_joins
 
 pub fn answer(edit cart: Cart, subject: Subject) -> Answer {
   // He says that nothing relevant remains just when that's so.
-  claim (result == :nothing_relevant)
-    == every scrap in 0..cart.scraps.size { not is_relevant(old cart, scrap, subject) }
+  claim (result == :nothing_relevant) == has_nothing_relevant(old cart, subject)
 
   // He gives a poem just when the rules allow a line from two relevant scraps.
-  claim (result == :poem) == any line: Line { could_say(old cart, line, subject) }
+  claim (result == :poem) == has_a_line(old cart, subject)
 
   // A poem is short, and any other answer uses nothing up.
   claim (result == :poem) == (cart.lines.size > old cart.lines.size)
@@ -41,6 +40,14 @@ pub fn answer(edit cart: Cart, subject: Subject) -> Answer {
 
 spec fn is_relevant(cart: Cart, scrap: Size, subject: Subject) -> Bool {
   cart.holds(scrap) and subject.is_touched_by(cart.scraps[scrap].passage.words)
+}
+
+pub spec fn has_nothing_relevant(cart: Cart, subject: Subject) -> Bool {
+  every scrap in 0..cart.scraps.size { not is_relevant(cart, scrap, subject) }
+}
+
+pub spec fn has_a_line(cart: Cart, subject: Subject) -> Bool {
+  any line: Line { could_say(cart, line, subject) }
 }
 
 spec fn could_say(cart: Cart, line: Line, subject: Subject) -> Bool {

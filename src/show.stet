@@ -1,5 +1,5 @@
 // Puts lines and scraps into words for the terminal.
-import ./cart { Cart, Piece, Scrap, is_unused }
+import ./cart { Cart, Line, Piece, Scrap, is_unused }
 import ./text { Passage }
 
 // How many words of a long scrap are shown on each side of a piece.
@@ -19,9 +19,13 @@ pub fn line(cart: Cart, at: Size) -> Text {
   require at < cart.lines.size
 
   // He speaks the head and then the tail, with the shared word once, and nothing else.
-  claim result == margin(at).bytes + cart.lines[at].spoken()
+  claim result == numbered(at, cart.lines[at])
 
   margin(at) + text.quote(cart.lines[at].words())
+}
+
+pub spec fn numbered(at: Int, said: Line) -> [u8] {
+  signed_decimal(at + 1).pad_start(4, ' ') + "  " + said.spoken()
 }
 
 pub fn unpicked(cart: Cart, at: Size) -> List<Text> {
