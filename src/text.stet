@@ -17,25 +17,61 @@ const abbreviations: List<Text> = ["mr", "mrs", "ms", "dr", "st", "prof", "vs", 
 const stops = ascii_set(".?!")
 
 pub fn read(writing: Str) -> Passage {
+  // The words and their punctuation are the writing, with nothing added, lost or moved.
+  claim as_written(result) == tidy(writing)
+
   chars = tidy(writing).char_list()
   var passage = Passage { opening: "", words: [] }, was_in_word = false
   for at, char in chars {
-    if not is_in_word(chars, at, was_in_word) {
+    invariant as_written(passage) == encoded(chars[..at])
+    invariant if was_in_word { passage.words.last() is some(last) and last.gap.is_empty() }
+
+    if is_in_word(chars, at, was_in_word) {
+      if not was_in_word { passage.words.push(Word { spelling: "", key: "", gap: "" }) }
+
+      prove as_written(passage) == encoded(chars[..at])
+      passage.extend_word(char)
+      was_in_word = true
+    } else {
+      passage.extend_gap(char)
       was_in_word = false
-      edit gap = if edit passage.words.last() is some(word) { word.gap } else { passage.opening }
-      gap.push_char(char)
-      continue
     }
-
-    if not was_in_word { passage.words.push(Word { spelling: "", key: "", gap: "" }) }
-
-    was_in_word = true
-    passage.words[passage.words.size - 1].spelling.push_char(char)
   }
 
+  proof encodes_back(chars)
+  proof utf8_back(encoded(chars), tidy(writing))
+  prove as_written(passage) == tidy(writing)
+  spec unkeyed = passage
   for edit word in passage.words { word.key = unicode.name_key(word.spelling).replace("’", "'") }
 
+  proof flat_map_same(
+    unkeyed.words,
+    word => word.spelling.bytes + word.gap.bytes,
+    passage.words,
+    word => word.spelling.bytes + word.gap.bytes,
+  )
+
   passage
+}
+
+fn Passage.extend_word(edit self, char: Char) {
+  proved require @words.last() is some(last) and last.gap.is_empty()
+  claim as_written(self) == as_written(old self) + "{char}".bytes
+  claim @words.last() is some(last) and last.gap.is_empty()
+
+  @words[@words.size - 1].spelling.push_char(char)
+  prove @words == (old @words)[..@words.size - 1] + [@words[@words.size - 1]]
+  prove old @words == (old @words)[..@words.size - 1] + [(old @words)[@words.size - 1]]
+}
+
+fn Passage.extend_gap(edit self, char: Char) {
+  claim as_written(self) == as_written(old self) + "{char}".bytes
+
+  if @words.is_empty() { return @opening.push_char(char) }
+
+  @words[@words.size - 1].gap.push_char(char)
+  prove @words == (old @words)[..@words.size - 1] + [@words[@words.size - 1]]
+  prove old @words == (old @words)[..@words.size - 1] + [(old @words)[@words.size - 1]]
 }
 
 // Reads each run of lines that aren't empty, and leaves out any that has no word in it.
@@ -165,4 +201,19 @@ spec fn bare(words: [Word]) -> [(Text, Text)] { words.map(word => (word.spelling
 
 spec fn is_one_sentence(words: [Word]) -> Bool {
   words.size > 0 and every word in words[..words.size - 1] { not word.ends_sentence() }
+}
+
+spec fn as_written(passage: Passage) -> [u8] {
+  passage.opening.bytes + passage.words.flat_map(word => word.spelling.bytes + word.gap.bytes)
+}
+
+spec fn encoded(chars: [Char]) -> [u8] { chars.flat_map(char => "{char}".bytes) }
+
+proof fn encodes_back(chars: [Char]) {
+  claim is_utf8(encoded(chars)) and utf8_chars(encoded(chars)) == chars.map(char => Int(u32(char)))
+
+  if chars.last() is some(last) {
+    encodes_back(chars[..chars.size - 1])
+    utf8_push(encoded(chars[..chars.size - 1]), Int(u32(last)))
+  }
 }
