@@ -1,86 +1,22 @@
-// Plays generated nights, and checks the rules against nothing but what's typed and printed.
+// Plays generated nights to a listener, who checks the rules.
 import random
-import ./night { Night }
+import unicode
+import ./listener { Listener }
 
-// With so few words, scraps often share words and stretches. No two are on the same topic, so a
-// scrap touches on a sentence just when they have one of the first three in common.
+// With so few words, scraps often share words and stretches.
 type Token = rain | cat | zither | the | of
-const telling: List<Text> = ["rain", "cat", "zither"]
-
 type Step = paste(Token, List<Token>) | say(Token, List<Token>)
 
-data Model {
-  scraps: List<List<Text>> = [],
-  used: Set<Int> = Set(),
-  stretches: Set<Text> = Set(),
-  unpicked: List<List<Text>> = [],  // what /unpick first printed for each line
-}
-
-fn Model.is_relevant(self, scrap: Int, told: [Text]) -> Bool {
-  not @used.has(scrap) and @scraps[scrap].any(word => telling.has(word) and told.has(word))
-}
-
-fn number_after(prefix: Str, printed: Str) -> Int {
-  (_, some(rest)) = printed.cut_text(prefix) else panic("no {prefix} in {printed}")
-  rest.cut(',').0.to_int() else panic("no number in {printed}")
-}
-
-// Checks a piece, as /unpick shows it, and returns its words.
-fn Model.use_piece(edit self, origin: Str, shown: Str, told: [Text]) -> List<Text> {
-  scrap = number_after("scrap ", origin) - 1
-  expect @is_relevant(scrap, told)
-  @used.add(scrap)
-
-  parts = shown.trim().split_in(ascii_set("[]")).list()
-  expect parts.size == 3
-  expect " {@scraps[scrap].join(" ")} ".contains(" {parts.join("").replace("…", "").trim()} ")
-
-  piece = parts[1].words().map(word => Text(word))
-  expect piece.size >= 3
-  for at in 0..piece.size - 2 { expect @stretches.add(piece[at..at + 3].join(" ")) }
-
-  piece
-}
-
-fn Model.check_answer(edit self, edit night: Night, told: [Text]) {
-  has_relevant = List.filled_by(@scraps.size, at => @is_relevant(at, told)).has(true)
-  reply = night.hear(told.join(" "))
-  expect reply.any(line => line.contains("Nothing left")) == not has_relevant
-
-  poem = reply.filter(line => line.starts_with(" "))
-  expect poem.size <= 4
-  for line in poem {
-    number = @unpicked.size + 1
-    unpicked = night.hear("/unpick {number}")
-    head = @use_piece(unpicked[3], unpicked[4], told)
-    tail = @use_piece(unpicked[5], unpicked[6], told)
-    expect head.last() == tail[0]
-    expect line.trim() == "{number}  {(head + tail[1..]).join(" ")}"
-    @unpicked.push(unpicked)
-  }
-
-  @scraps.push(copy told)
-  expect reply.has(
-    "({2 * poem.size} used, 1 of yours picked up, {@scraps.size - @used.size} in the cart)"
-  )
-}
-
-fn play(steps: [Step]) -> Model {
-  var night = Night(0, 0), model = Model {}
+fn play(steps: [Step]) -> Listener {
+  var listener = Listener()
   for step in steps {
     :paste(first, rest) | :say(first, rest) = step
-    words = ([first] + rest).map(token => Text(token.name))
-    if step is :say(_, _) {
-      model.check_answer(edit night, words)
-    } else {
-      _ = night.hear("/paste {words.join(" ")}")
-      model.scraps.push(words)
-    }
+    writing = ([first] + rest).map(token => Text(token.name)).join(" ")
+    if step is :say(_, _) { listener.say([writing]) } else { listener.paste(writing) }
   }
 
-  for at, first_time in model.unpicked { expect night.hear("/unpick {at + 1}") == first_time }
-
-  model
+  listener.say_good_night()
+  listener
 }
 
 test "any night keeps the rules" (steps: List<Step>) { _ = play(steps) }
@@ -97,4 +33,82 @@ test "a busy night keeps the rules" {
   }
 
   expect play(steps).unpicked.size >= 10
+}
+
+// Writing as people type it. "pet" is on two topics, and "naïveté" has its accents typed both ways.
+const vocabulary = """
+  rain rained umbrellas cat cat's cat’s kitten pet puppy zither zithers half-price
+  naïveté nai\u{308}vete\u{301} the the the of of don't don’t
+  """
+
+const gaps: List<Text> = [" ", " ", " ", " ", " ", ", ", "; ", ": ", "—", " - ", " (", ") ", "… "]
+
+const wrappings: List<(Text, Text)> = [
+  ("", "."),
+  ("", "!"),
+  ("", "?!"),
+  (`"`, `."`),
+  ("(", ".)"),
+  ("…", "..."),
+]
+
+fn pick<T: Copy>(choices: [T], edit rng: random.Rng) -> T { choices[rng.below(choices.size)] }
+
+fn phrase(edit rng: random.Rng) -> Text {
+  var writing = ""
+  for at in 0..rng.between(1, 8) {
+    if at > 0 { writing.add(pick(gaps, edit rng)) }
+
+    word = pick(vocabulary.words().list(), edit rng)
+    writing.add(match rng.below(6) {
+      0 => unicode.upper(word)
+      1 => word[..1].upper_ascii() + word[1..]
+      else => Text(word)
+    })
+  }
+
+  writing
+}
+
+// The last sentence may have no stop.
+fn sentences(edit rng: random.Rng) -> List<Text> {
+  var written = List<Text>()
+  for _ in 0..rng.between(1, 3) {
+    (opening, closing) = pick(wrappings, edit rng)
+    written.push("{opening}{phrase(edit rng)}{closing}")
+  }
+
+  if rng.chance(0.3) { written[written.size - 1] = phrase(edit rng) }
+
+  written
+}
+
+fn paragraph(edit rng: random.Rng) -> List<Text> {
+  match rng.below(8) {
+    0 => []
+    1 => ["* * *"]
+    2 | 3 => List<Text>.filled_by(rng.between(1, 4), _ => "- {phrase(edit rng)}")
+    else => sentences(edit rng)
+  }
+}
+
+fn play_at_random(seed: u64, steps: Size) -> Listener {
+  var rng = random.new(seed), listener = Listener()
+  for _ in 0..steps {
+    match rng.below(10) {
+      0..=4 => listener.say(sentences(edit rng))
+      5 | 6 => listener.paste(sentences(edit rng).join(" "))
+      7 | 8 => listener.paste_several(List.filled_by(rng.between(0, 4), _ => paragraph(edit rng)))
+      else => listener.look_in_cart()
+    }
+  }
+
+  listener.say_good_night()
+  listener
+}
+
+test "any night of untidy writing keeps the rules" (seed: u64) { _ = play_at_random(seed, 12) }
+
+test "a long night of untidy writing keeps the rules" {
+  expect play_at_random(u64(each(0..5)), 80).unpicked.size >= 20
 }

@@ -1,0 +1,168 @@
+// Sits beside the sweeper, and checks the rules against nothing but what's typed and printed. It
+// shares no code with him, so it has its own idea of words and of what touches on what.
+import unicode
+import ./night { Night }
+
+// The words that go together, for all that these tests tell him about.
+const families: List<Text> = [
+  "rain rainy raincoat umbrella wet soak drench puddle storm thunder drizzle downpour flood damp",
+  "cat kitten purr pet vet",
+  "dog puppy puppies bark leash terrier pet vet",
+  "zither",
+  "half-price",
+  "naïveté",
+]
+
+const forms = families.map(family => Set.of(family.words().list().flat_map(forms_of)))
+
+fn forms_of(word: Str) -> List<Text> {
+  ["", "s", "'s", "ed", "ing"].map(ending => "{word}{ending}")
+}
+
+fn words_in(writing: Str) -> List<Text> {
+  plain = unicode.lower(writing).replace("i\u{308}", "ï").replace("e\u{301}", "é").replace("’", "'")
+  spaced = plain.replace("…", " ").replace("—", " ").replace("- ", " ")
+  spaced.split_in(ascii_set(` /,;:.?!"()*`)).filter(word => word != "").map(word => Text(word))
+}
+
+// `writing` has a slash for each line break.
+data Scrap { kind: Text, writing: Text, words: List<Text> }
+
+pub type Listener {
+  night: Night,
+  scraps: List<Scrap> = [],
+  used: Set<Int> = Set(),
+  stretches: Set<List<Text>> = Set(),
+  pub readonly unpicked: List<List<Text>> = [],  // what /unpick first printed for each line
+}
+
+pub fn Listener.new() -> Listener { Listener { night: Night(0, 0) } }
+
+fn Listener.remaining(self) -> Int { @scraps.size - @used.size }
+
+fn Listener.note(edit self, kind: Str, writing: Str) {
+  @scraps.push(Scrap { kind, writing, words: words_in(writing) })
+}
+
+pub fn Listener.paste(edit self, writing: Str) {
+  @note("something you pasted in", writing)
+  expect @night.hear("/paste {writing}") == ["", "(1 picked up, {@remaining()} in the cart)", ""]
+}
+
+pub fn Listener.paste_several(edit self, paragraphs: [List<Text>]) {
+  before = @scraps.size
+  _ = @night.hear("/paste")
+  for at, lines in paragraphs {
+    if at > 0 { expect @night.hear(" ".repeat(at - 1)).is_empty() }
+
+    for line in lines { expect @night.hear(line).is_empty() }
+
+    writing = lines.join(" / ")
+    if not words_in(writing).is_empty() { @note("something you pasted in", writing) }
+  }
+
+  tally = "({@scraps.size - before} picked up, {@remaining()} in the cart)"
+  expect @night.hear("/done") == ["", tally, ""]
+}
+
+pub fn Listener.look_in_cart(edit self) {
+  var rows = List<Text>()
+  for at, scrap in @scraps {
+    if not @used.has(at) {
+      rows.push("{"{at + 1}".pad_start(4)}  {scrap.kind}: {scrap.writing}")
+    }
+  }
+
+  expect @night.hear("/cart") == [""] + rows + ["({rows.size} in the cart)", ""]
+}
+
+pub fn Listener.say(edit self, sentences: [Text]) {
+  relevant = @relevant_scraps(words_in(sentences.join(" ")))
+  reply = @night.hear(sentences.join(" "))
+  poem = reply.filter(line => line.starts_with(" "))
+  var answer: List<Text> = poem + [""]
+  if relevant.is_empty() {
+    answer = [`"Nothing left in the cart touches on that," he says.`]
+  } else if not @can_join(relevant) {
+    answer = [`"I've a little on that," he says, "but nothing that will join up."`]
+  } else {
+    expect 1 <= poem.size <= 4
+  }
+
+  for line in poem { @check_line(line, relevant) }
+  for sentence in sentences { @note("something you said", sentence) }
+
+  tally = "({2 * poem.size} used, {sentences.size} of yours picked up, {@remaining()} in the cart)"
+  expect reply == [""] + answer + [tally, ""]
+}
+
+pub fn Listener.say_good_night(edit self) {
+  @look_in_cart()
+  for at, first_time in @unpicked { expect @night.hear("/unpick {at + 1}") == first_time }
+
+  expect @night.farewell()[0].contains("wheels {@remaining()} scrap")
+}
+
+fn Listener.relevant_scraps(self, told: [Text]) -> List<Int> {
+  raised = forms.filter(family => told.any(word => family.has(word)))
+  List<Int>.filled_by(@scraps.size, at => at).filter(at => {
+    not @used.has(at) and @scraps[at].words.any(word => raised.any(family => family.has(word)))
+  })
+}
+
+// Tries every unsaid stretch of these scraps with every other.
+fn Listener.can_join(self, scraps: [Int]) -> Bool {
+  var unsaid = List<(Int, List<Text>)>()
+  for scrap in scraps {
+    words = @scraps[scrap].words
+    for at in 0..words.size - 2 {
+      if not @stretches.has(words[at..at + 3]) { unsaid.push((scrap, copy words[at..at + 3])) }
+    }
+  }
+
+  unsaid.any(((from, head)) => {
+    unsaid.any(((to, tail)) => from != to and head[2] == tail[0] and head != tail)
+  })
+}
+
+fn Listener.check_line(edit self, line: Str, relevant: [Int]) {
+  number = @unpicked.size + 1
+  unpicked = @night.hear("/unpick {number}")
+  expect unpicked[1] == line and @night.hear("/unpick {number}") == unpicked
+
+  head = @use_piece(unpicked[3], unpicked[4], relevant)
+  tail = @use_piece(unpicked[5], unpicked[6], relevant)
+  joint = between(`turns on "`, `"`, unpicked[5])
+  expect words_in(joint) == words_in(head).last_items(1) and words_in(joint) == words_in(tail)[..1]
+  expect tail.starts_with(joint)
+  expect line.trim() == "{number}  {head}{tail[joint.size..]}".replace(" / ", " ")
+  expect words_in(line)[1..] == words_in(head) + words_in(tail)[1..]
+  @unpicked.push(unpicked)
+}
+
+// Checks a piece, as /unpick shows it, and returns what's in the brackets.
+fn Listener.use_piece(edit self, origin: Str, shown: Str, relevant: [Int]) -> Text {
+  at = (between("scrap ", ",", origin).to_int() else panic("no number in {origin}")) - 1
+  expect relevant.has(at) and @used.add(at)
+
+  scrap = @scraps[at]
+  expect origin.ends_with(", {scrap.kind}:")
+
+  // The brackets fall between words, and only a long scrap is cut short.
+  parts = shown.trim().split_in(ascii_set("[]")).list()
+  expect parts.size == 3
+  context = parts.flat_map(words_in)
+  expect " {scrap.words.join(" ")} ".contains(" {context.join(" ")} ")
+  expect scrap.words.size > 28 or parts.join("") == scrap.writing
+
+  piece = words_in(parts[1])
+  expect 3 <= piece.size <= 9
+  for start in 0..piece.size - 2 { expect @stretches.add(copy piece[start..start + 3]) }
+
+  parts[1]
+}
+
+fn between(opening: Str, closing: Str, printed: Str) -> Text {
+  (_, some(rest)) = printed.cut_text(opening) else panic("no {opening} in {printed}")
+  rest.cut_text(closing).0
+}
