@@ -5,7 +5,10 @@ import ./night { Night }
 
 // The words that go together, for all that these tests tell him about.
 const families: List<Text> = [
-  "rain rainy raincoat umbrella wet soak drench puddle storm thunder drizzle downpour flood damp",
+  """
+    rain rainy raincoat umbrella wet soak drench puddle storm thunder drizzle downpour flood damp
+    weather cloud
+    """,
   "cat kitten purr pet vet",
   "dog puppy puppies bark leash terrier pet vet",
   "zither",
@@ -36,12 +39,35 @@ pub type Listener {
   pub readonly unpicked: List<List<Text>> = [],  // what /unpick first printed for each line
 }
 
-pub fn Listener.new() -> Listener { Listener { night: Night(0, 0) } }
+pub fn Listener.new(seed: u64 = 0, litter: Size = 0) -> Listener {
+  var listener = Listener { night: Night(seed, litter) }
+  listener.note_litter(litter)
+  expect listener.night.greeting()[0].contains("with {litter} scrap")
+  listener
+}
 
 fn Listener.remaining(self) -> Int { @scraps.size - @used.size }
 
 fn Listener.note(edit self, kind: Str, writing: Str) {
   @scraps.push(Scrap { kind, writing, words: words_in(writing) })
+}
+
+// The only way to learn what he has swept up is to look in the cart.
+fn Listener.note_litter(edit self, count: Size) {
+  listed = @night.hear("/cart")
+  for row in listed[..listed.size - 2].last_items(count) {
+    kind = between("{@scraps.size + 1}  ", ": ", row)
+    expect ["a shopping list", "a flyer", "a torn love note"].has(kind)
+    @note(kind, row.cut_text(": ").1 else panic("no writing in {row}"))
+  }
+
+  @look_in_cart()
+}
+
+pub fn Listener.sweep(edit self) {
+  tally = "(100 picked up, {@remaining() + 100} in the cart)"
+  expect @night.hear("/sweep") == ["", "He sweeps another street. {tally}", ""]
+  @note_litter(100)
 }
 
 pub fn Listener.paste(edit self, writing: Str) {
@@ -98,6 +124,8 @@ pub fn Listener.say(edit self, sentences: [Text]) {
 
 pub fn Listener.say_good_night(edit self) {
   @look_in_cart()
+  if @unpicked.last() is some(latest) { expect @night.hear("/unpick") == latest }
+
   for at, first_time in @unpicked { expect @night.hear("/unpick {at + 1}") == first_time }
 
   expect @night.farewell()[0].contains("wheels {@remaining()} scrap")
@@ -128,7 +156,7 @@ fn Listener.can_join(self, scraps: [Int]) -> Bool {
 fn Listener.check_line(edit self, line: Str, relevant: [Int]) {
   number = @unpicked.size + 1
   unpicked = @night.hear("/unpick {number}")
-  expect unpicked[1] == line and @night.hear("/unpick {number}") == unpicked
+  expect unpicked[1] == line
 
   head = @use_piece(unpicked[3], unpicked[4], relevant)
   tail = @use_piece(unpicked[5], unpicked[6], relevant)

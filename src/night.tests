@@ -83,3 +83,16 @@ test "sweeping refills the cart" {
   var night = Night(1, 5)
   expect night.reply("/sweep") == "He sweeps another street. (100 picked up, 105 in the cart)"
 }
+
+test "he understands every command that /help lists" {
+  var night = Night(1, 0)
+  commands = night.reply("/help")
+    .lines()
+    .filter(line => line.starts_with("/"))
+    .map(line => Text(line.cut_text("  ").0))
+  expect commands.size == 6
+  for command in commands {
+    var fresh = Night(1, 0)
+    expect not fresh.reply(command).contains("doesn't follow")
+  }
+}

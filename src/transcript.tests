@@ -92,9 +92,11 @@ fn paragraph(edit rng: random.Rng) -> List<Text> {
   }
 }
 
-fn play_at_random(seed: u64, steps: Size) -> Listener {
-  var rng = random.new(seed), listener = Listener()
+fn play_at_random(seed: u64, steps: Size, litter: Size = 0) -> Listener {
+  var rng = random.new(seed), listener = Listener(seed, litter)
   for _ in 0..steps {
+    if litter > 0 and rng.chance(0.1) { listener.sweep() }
+
     match rng.below(10) {
       0..=4 => listener.say(sentences(edit rng))
       5 | 6 => listener.paste(sentences(edit rng).join(" "))
@@ -111,4 +113,24 @@ test "any night of untidy writing keeps the rules" (seed: u64) { _ = play_at_ran
 
 test "a long night of untidy writing keeps the rules" {
   expect play_at_random(u64(each(0..5)), 80).unpicked.size >= 20
+}
+
+test "any night among the litter keeps the rules" (seed: u64) {
+  _ = play_at_random(seed, 6, litter: 50)
+}
+
+test "the litter on a topic runs out, and sweeping brings more" {
+  var listener = Listener(u64(each(0..3)), 300)
+  told = each("Rain!", "My pet.")
+  for _ in 0..15 { listener.say([told]) }
+
+  said = listener.unpicked.size
+  listener.say([told])
+  expect listener.unpicked.size == said > 0
+
+  for _ in 0..3 { listener.sweep() }
+
+  listener.say([told])
+  expect listener.unpicked.size > said
+  listener.say_good_night()
 }
