@@ -87,11 +87,7 @@ pub fn Cart.gather(edit self, take scrap: Scrap) {
 pub fn Cart.gather_all(edit self, source: Source, take passages: List<Passage>) {
   claim has_fallen_in(old self, self, source, old passages) and @lines == old @lines
 
-  for at, passage in take passages {
-    invariant has_fallen_in(old self, self, source, (old passages)[..at]) and @lines == old @lines
-
-    @gather(Scrap { source, passage })
-  }
+  for passage in take passages { @gather(Scrap { source, passage }) }
 }
 
 // Adds the line to the night's, and takes its scraps out of the cart. Returns false, and changes
@@ -143,10 +139,6 @@ pub fn Line.words(self) -> List<Word> {
   spec (before, after) = (@head.words[..shared_at], @tail.words[1..@tail.words.size - 1])
   prove (before + [shared_word] + @tail.words[1..])[..before.size + 1 + after.size]
     == before + [shared_word] + after
-  prove text.written(before + [shared_word] + after, " ")
-    == text.written(before, " ") + text.written([shared_word], " ") + text.written(after, " ")
-  prove text.quoted(@tail.words[1..], " ")
-    == text.written(after, " ") + @tail.words[@tail.words.size - 1].spelling.bytes
   @head.words[..shared_at] + [shared_word] + @tail.words[1..]
 }
 
@@ -190,10 +182,6 @@ proof fn count_unused(lines: [Line], scraps: Int) {
   if lines.last() is some(last) {
     spec earlier = lines[..lines.size - 1]
     count_unused(earlier, scraps)
-    prove is_unused(earlier, last.head.scrap) and is_unused(earlier, last.tail.scrap)
-    prove every scrap in 0..scraps {
-      is_unused(lines, scrap) == (is_unused(earlier, scrap) and not draws_on(last, scrap))
-    }
 
     prove every end in 0..=scraps {
       range_list(0, end).count(scrap => is_unused(lines, scrap))

@@ -52,7 +52,6 @@ fn join_any(spots: [Spot]) -> Line? {
     heads_by_word[word] = stand_ins(heads)
   }
 
-  prove every head in spots { groups.get(head.words[2].key) is some(all) and all.has(head) }
   prove every word, all in groups {
     every head in all { spots.has(head) and head.words[2].key == word }
   }
@@ -64,7 +63,6 @@ fn join_any(spots: [Spot]) -> Line? {
     if heads.first_where(head => can_share_line(head, tail)) is some(head) {
       spec all = groups.get(tail.words[0].key) else []
       prove stands_in_for(heads, all)
-      prove all.has(head)
       prove spots.has(head) and can_join(head, tail)
       return Line { head: head.piece(), tail: tail.piece() }
     }

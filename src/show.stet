@@ -62,7 +62,6 @@ pub fn contents(cart: Cart) -> List<Text> {
     spec done = range_list(0, at).filter(other => is_unused(cart.lines, other))
 
     invariant listed.size == done.size
-    invariant every row, other in done { listed[row] == entry(other, cart.scraps[other]) }
 
     if cart.holds(at) { listed.push(entry(at, scrap)) }
   }

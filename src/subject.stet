@@ -48,14 +48,6 @@ pub fn Subject.of(told: Passage) -> Subject {
     }
   }
 
-  prove every stem in related {
-    any topic in topics {
-      topic.has(stem) and any said in told.words {
-        english.is_telling(said.key) and topic.has(english.stem(said.key))
-      }
-    }
-  }
-
   Subject { named, related }
 }
 

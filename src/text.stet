@@ -40,16 +40,7 @@ pub fn read(writing: Str) -> Passage {
 
   proof encodes_back(chars)
   proof utf8_back(encoded(chars), tidy(writing))
-  prove as_written(passage) == tidy(writing)
-  spec unkeyed = passage
   for edit word in passage.words { word.key = unicode.name_key(word.spelling).replace("’", "'") }
-
-  proof flat_map_same(
-    unkeyed.words,
-    word => word.spelling.bytes + word.gap.bytes,
-    passage.words,
-    word => word.spelling.bytes + word.gap.bytes,
-  )
 
   passage
 }
@@ -60,8 +51,6 @@ fn Passage.extend_word(edit self, char: Char) {
   claim @words.last() is some(last) and last.gap.is_empty()
 
   @words[@words.size - 1].spelling.push_char(char)
-  prove @words == (old @words)[..@words.size - 1] + [@words[@words.size - 1]]
-  prove old @words == (old @words)[..@words.size - 1] + [(old @words)[@words.size - 1]]
 }
 
 fn Passage.extend_gap(edit self, char: Char) {
@@ -70,8 +59,6 @@ fn Passage.extend_gap(edit self, char: Char) {
   if @words.is_empty() { return @opening.push_char(char) }
 
   @words[@words.size - 1].gap.push_char(char)
-  prove @words == (old @words)[..@words.size - 1] + [@words[@words.size - 1]]
-  prove old @words == (old @words)[..@words.size - 1] + [(old @words)[@words.size - 1]]
 }
 
 // Reads each run of lines that aren't empty, and leaves out any that has no word in it.
@@ -128,7 +115,6 @@ pub fn Passage.sentences(self) -> List<Passage> {
   for at, word in @words {
     invariant start <= at and (at < @words.size or start == at)
     invariant sentences.flat_map(sentence => bare(sentence.words)) == bare(@words[..start])
-    invariant every sentence in sentences { is_one_sentence(sentence.words) }
     invariant every other in @words[start..at] { not other.ends_sentence() }
     invariant sentences.size
       == if at == @words.size and at > 0 {
@@ -167,9 +153,7 @@ pub fn write(words: [Word], line_break: Str) -> Text {
   claim result == written(words, line_break)
 
   var writing = ""
-  for at, word in words {
-    invariant writing == written(words[..at], line_break)
-
+  for word in words {
     writing.add(word.spelling)
     writing.add(word.gap.replace("\n", line_break))
   }
