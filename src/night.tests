@@ -49,6 +49,17 @@ test "unpicking shows just the near part of a long scrap" {
   expect night.reply("/unpick").lines().has("      … {near}[I waited in the rain], {near}…")
 }
 
+test "an ellipsis is shown only where words are left out" {
+  var night = Night(1, 0)
+  (before, after) = (each(25, 26), each(25, 26))
+  _ = night.reply(
+    "{"la, ".repeat(before)}I waited in the rain{", la".repeat(after)}. Rain for the roses."
+  )
+  _ = night.reply("storm")
+  shown = Text(night.reply("/unpick").lines()[3].trim())
+  expect shown.starts_with("…") == (before > 25) and shown.ends_with("…") == (after > 25)
+}
+
 test "a mistyped command doesn't fall into the cart" {
   var night = Night(1, 0)
   expect night.reply("/unpik 1") == "He doesn't follow. /help lists what he understands."

@@ -23,6 +23,20 @@ test "the street has all three kinds of litter, and never runs out" {
   }
 }
 
+test "each scrap is the kind of litter that it's called" {
+  for scrap in litter(1, 300) {
+    writing = text.write(scrap.passage.words, "\n")
+    kind = match scrap.source {
+      :love_note => love_notes
+      :flyer => flyers
+      else => shopping
+    }
+
+    // An entry is the same up to its first choice.
+    expect kind.any(entry => writing.contains(entry.cut('{').0))
+  }
+}
+
 test "no entry comes up again until all have" {
   var deck = Deck {}, rng = random.new(1), dealt = Set<Text>()
   for _ in 0..flyers.size { expect dealt.add(deck.deal(flyers, edit rng)) }

@@ -29,6 +29,19 @@ test "nothing that a terminal would obey gets through" {
   expect quote(read("a\u{1b}[2Jb\u{202e}c").words) == "a\u{fffd}[2Jb\u{fffd}c"
 }
 
+test "tidying changes only spaces and control characters" (chars: List<Char>) {
+  // A byte-order mark at the start would be dropped.
+  typed: List<Char> = ['a'] + chars
+  visible = typed.filter(char => not char.is_space())
+  expect tidy(Text.from_chars(typed)).char_list().filter(char => not char.is_space())
+    == visible.map(char => if char.is_unsafe_to_print() { '\u{fffd}' } else { char })
+}
+
+test "tidying leaves ordinary writing as it is" {
+  printable = Text.from_chars(List<Char>.filled_by(94, at => Char(u8(33 + at))))
+  expect tidy("{printable} é\n雨 ❤") == "{printable} é\n雨 ❤"
+}
+
 test "sentences end at a stop, but not after a title or inside a number" {
   expect sentences("Dr. Ito was late. Why?! It cost 3.50")
     == ["Dr. Ito was late", "Why", "It cost 3.50"]
