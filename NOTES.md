@@ -15,7 +15,7 @@
 3. No stretch of text is used twice.
 4. A scrap leaves the cart when it's used, and only then. My own sentences fall in.
 5. A poem is made of scraps that touch on what I said. When none remains he says so, and he never
-   says so while one does.
+   says so while one does. He says that nothing will join up only when these rules allow no line.
 6. Any line of the night can be unpicked, and shows the scraps that it really came from.
 
 ## Other rules
@@ -26,6 +26,7 @@
 - A piece has three to nine words. So a scrap of one or two stays in the cart, and is never said.
 - He takes a clumsy first line over none, but ends a poem early rather than add one.
 - Each of your sentences is a scrap of its own, and falls in after he has answered it, poem or not.
+  Marks that come after the last space before a sentence, such as a quotation mark, are part of it.
 - Lines and scraps are numbered through the whole night.
 - A line that starts with `/` is a command, and never falls into the cart. During a paste it's text,
   unless it's `/done` or `/quit`.

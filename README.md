@@ -43,18 +43,39 @@ Every line is checked before it's said. It's proved that the check passes just t
 these rules, and that they hold for all the lines of a night:
 - Every piece is an unbroken run of at least three words from a scrap that he gathered.
 - Every line joins two different scraps, on a word that both contain.
-- No scrap is used twice, and no three words in a row are cut twice, even from different scraps.
+- No scrap is used twice, and no three words in a row are cut twice, even from different scraps. So
+  no two lines have the same words.
+
+Of his answer to whatever you tell him, it's proved that:
+- He gives a poem just when the rules allow a line from two scraps that touch on what you said. It
+  has one to four lines, and all of its scraps touch on that.
+- Otherwise he uses nothing up, and gives the true reason: that no scrap in the cart touches on it,
+  or that those which do won't join.
+- A scrap touches on it just when one of its words has the same stem as one of yours, or shares a
+  topic with it, and neither is a small word.
+- Each line that he prints is its first piece and then its second, with the shared word once.
+- Your sentences fall into the cart unused, and each of your words is in just one of them.
+- The counts after it, of scraps used, picked up and left, are right.
 
 It's also proved that:
-- A scrap leaves the cart when a line uses it, and only then.
-- A poem has one to four lines, and all of its scraps touch on what you said. He decides that
-  nothing relevant remains just when no scrap in the cart does. An answer that isn't a poem uses
-  nothing up.
+- A scrap leaves the cart when a line uses it, and only then. No command uses one up, and nothing
+  changes a scrap or a line afterward.
+- Any line can be unpicked, which names its two scraps and brackets the very pieces that he said.
+- The list for `/cart` has one row for each unused scrap, in order.
+- Splitting text into words adds, loses and moves nothing, once the text has been tidied.
+
+The proofs say nothing of a call that crashes or never ends. They stop at the lines of text that go
+to be printed.
 
 ## What's only tested
-- Splitting text into words and sentences, which spellings are the same word, and which words touch
-  on what you said. The proofs take these as given.
-- That he finds a poem when there's one to find, and how it sounds. He tries only the most promising
-  pieces for each word, so he can overlook a line.
-- That what you say and paste falls into the cart, the generated litter, and all that's printed,
-  including `/unpick`. Generated nights are checked against the rules above from their printed text.
+- What the proofs take as given: tidying spaces and control characters, where a word or a sentence
+  ends, which spellings are the same word, and the stems, small words and topics.
+- Which line he picks, how it sounds, that a piece has at most nine words, and how many lines follow
+  the first.
+- Understanding commands, such as the number after `/unpick`, and cutting a paste into scraps.
+- The text around the brackets of `/unpick`, the text of each row of `/cart`, and the other messages.
+- The generated litter, reading and printing at the terminal, and speed on a large paste.
+
+Generated nights are checked against the rules from nothing but what's typed and printed. They have
+punctuation, capitals, word forms, topics, pastes of several lines, `/sweep`, `/cart` and the litter,
+and each answer is set beside a search of every pair of three-word pieces.
