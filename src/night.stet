@@ -57,6 +57,8 @@ pub fn Night.hear(edit self, typed: Str) -> List<Text> {
   claim if old @pasting is none and not said.is_empty() and not said.starts_with("/") {
     has_fallen_in(old @cart, @cart, :yours, text.read(said).sentences())
       and result.size > 2
+      and result[0] == ""
+      and result[result.size - 1] == ""
       and is_reply(result[1..result.size - 1], old @cart, @cart, Subject.of(text.read(said)))
   } else {
     @cart.lines == old @cart.lines
@@ -163,8 +165,8 @@ fn Night.stock(self) -> Text { @cart.remaining().with_noun("scrap", "scraps") }
 
 // The terms that the claims use.
 
-// He prints every line that he has just made, or else the true reason why there's none. Then he
-// counts the scraps that were used, picked up and left.
+// He prints the one to four lines that he has just made, all from scraps that touch on the subject,
+// or else the true reason why there's none. Then he counts the scraps used, picked up and left.
 spec fn is_reply(reply: [Text], before: Cart, after: Cart, subject: Subject) -> Bool {
   said = after.lines.size - before.lines.size
   is_answer = if poet.has_nothing_relevant(before, subject) {
@@ -172,11 +174,13 @@ spec fn is_reply(reply: [Text], before: Cart, after: Cart, subject: Subject) -> 
   } else if not poet.has_a_line(before, subject) {
     said == 0 and reply.size == 2 and reply[0] == nothing_joins
   } else {
-    said > 0
+    1 <= said <= 4
       and reply.size == said + 2
       and reply[said] == ""
       and every at in before.lines.size..after.lines.size {
         reply[at - before.lines.size] == show.numbered(at, after.lines[at])
+          and poet.is_relevant(before, after.lines[at].head.scrap, subject)
+          and poet.is_relevant(before, after.lines[at].tail.scrap, subject)
       }
   }
 

@@ -38,7 +38,7 @@ pub fn answer(edit cart: Cart, subject: Subject) -> Answer {
   if cart.lines.size > first_line { :poem } else { :nothing_joins }
 }
 
-spec fn is_relevant(cart: Cart, scrap: Size, subject: Subject) -> Bool {
+pub spec fn is_relevant(cart: Cart, scrap: Size, subject: Subject) -> Bool {
   cart.holds(scrap) and subject.is_touched_by(cart.scraps[scrap].passage.words)
 }
 
