@@ -44,3 +44,15 @@ test "an ordinary day gets a poem from a full cart" {
 
   expect tell(edit cart, day) == :poem and cart.lines.size >= 2
 }
+
+test "he doesn't say that nothing is left when you use another form of a scrap's word" {
+  (word, told) = each(
+    ("quarrel", "We quarrelled"),
+    ("panic", "I panicked"),
+    ("die", "It's dying"),
+    ("use", "I used it"),
+  )
+
+  var cart = cart_of(["we never {word}", "{word} in peace"])
+  expect tell(edit cart, told) == :poem
+}
