@@ -14,6 +14,43 @@ test "the forms of a word have one stem" {
   expect Set.of(forms.words().map(stem)).size == 1
 }
 
+// Each row is one way that English spells a word's forms, without the word's first consonants.
+const spellings = """
+  ain ains ained aining ain's
+  op ops opped opping
+  ope opes oped oping
+  ance ances anced ancing
+  ess esses essed essing
+  ix ixes ixed ixing
+  ash ashes ashed ashing
+  ay ays ayed aying
+  arry arries arried arrying
+  ie ies ied ying
+  ownie ownies
+  ue ues ued uing
+  eed eeds eeded eeding
+  ill ills illed illing
+  ick icks icked icking
+  avel avels aveled avelled aveling avelling
+  anic anics anicked anicking
+  ato atos atoes
+  """
+
+test "the forms of any regular word have one stem" {
+  (start, endings) = (each("d", "l", "p", "s", "t", "v"), each(spellings.lines()))
+  expect Set.of(endings.words().map(ending => stem("{start}{ending}"))).size == 1
+}
+
+test "the forms of a word of three letters have one stem" {
+  start = each("ag", "ap", "ic", "ow", "us")
+  expect Set.of(["e", "es", "ed", "ing"].map(ending => stem("{start}{ending}"))).size == 1
+}
+
+test "different regular words have different stems" {
+  words = spellings.lines().flat_map(row => ["d", "t"].map(start => "{start}{row.cut(' ').0}"))
+  expect Set.of(words.map(stem)).size == words.size
+}
+
 test "words that only look alike have different stems" {
   pair = each("wine win", "hated hat", "caring car", "ring red", "news new", "seed see", "bus bu")
   expect Set.of(pair.words().map(stem)).size == 2
