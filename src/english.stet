@@ -60,12 +60,11 @@ pub fn is_telling(key: Str) -> Bool { role(key) == :telling }
 // Returns what's left of a word without its ending, so that "dances", "danced" and "dancing" all
 // meet. It needn't be a real word.
 pub fn stem(key: Str) -> Text {
-  base = without_tense(singular(key.trim_suffix("'s")))
+  base = without_e(without_tense(singular(key.trim_suffix("'s"))))
 
-  // A short word keeps its e, or "wine" would be "win".
-  if base.size > 3 and base.strip_suffix("e") is some(rest) and not is_short(rest) { return rest }
-
-  base
+  // A longer word may have gained a letter, as in "travelled" and "panicked".
+  has_extra = base.bytes.count(is_vowel) > 1 and (base.ends_with("ll") or base.ends_with("ck"))
+  if has_extra { base[..base.size - 1] } else { base }
 }
 
 fn singular(word: Str) -> Text {
@@ -81,9 +80,11 @@ fn singular(word: Str) -> Text {
 
 fn without_tense(word: Str) -> Text {
   if word.size > 4 and word.strip_suffix("ied") is some(rest) { return "{rest}y" }
+  if word.size == 5 and word.strip_suffix("ying") is some(rest) { return "{rest}ie" }
 
   rest = word.strip_suffix("ed") else word.strip_suffix("ing") else return word
-  if rest.size < 3 or word.ends_with("eed") or not rest.bytes.any(is_vowel) { return word }
+  if rest.size < 2 or word.ends_with("eed") or not rest.bytes.any(is_vowel) { return word }
+  if rest.size == 2 and not rest.ends_with("e") { return "{rest}e" }
 
   last = rest[rest.size - 1]
   if rest.size > 3 and last == rest[rest.size - 2] and "bdgmnprt".has(last) {
@@ -91,6 +92,15 @@ fn without_tense(word: Str) -> Text {
   }
 
   if is_short(rest) { "{rest}e" } else { rest }
+}
+
+// A short word keeps its e, or "wine" would be "win".
+fn without_e(word: Str) -> Text {
+  if word.size <= 3 { return word }
+  if word.strip_suffix("ie") is some(rest) { return "{rest}y" }  // as its plural does
+  if word.strip_suffix("e") is some(rest) and not is_short(rest) { return rest }
+
+  word
 }
 
 // Returns true for a word such as "hop" or "smil", whose only vowel is just before its last letter.
