@@ -51,6 +51,10 @@ test "he doesn't say that nothing is left when you use another form of a scrap's
     ("panic", "I panicked"),
     ("die", "It's dying"),
     ("use", "I used it"),
+    ("tooth", "My teeth"),
+    ("keep", "I kept it"),
+    ("taxi", "No taxis"),
+    ("purr", "She was purring"),
   )
 
   var cart = cart_of(["we never {word}", "{word} in peace"])
