@@ -46,6 +46,19 @@ test "the forms of a word of three letters have one stem" {
   expect Set.of(["e", "es", "ed", "ing"].map(ending => stem("{start}{ending}"))).size == 1
 }
 
+const listed_forms: [u8] = embed "../words/forms.txt"
+
+test "the forms of each listed word have one stem, which is that word's alone" {
+  var stems = Set<Text>()
+  for row in listed_forms.utf8_lossy().lines() {
+    root = stem(row.cut(' ').0)
+    expect stems.add(root)
+    for form in row.words() {
+      expect is_telling(form) and stem(form) == root and stem("{form}'s") == root
+    }
+  }
+}
+
 test "different regular words have different stems" {
   words = spellings.lines().flat_map(row => ["d", "t"].map(start => "{start}{row.cut(' ').0}"))
   expect Set.of(words.map(stem)).size == words.size
