@@ -57,9 +57,28 @@ const roles =
 pub fn role(key: Str) -> Role { roles.get(key) else :telling }
 pub fn is_telling(key: Str) -> Bool { role(key) == :telling }
 
+// Each line of this file is a word, and then the forms of it that no rule finds.
+const forms_file: [u8] = embed "../words/forms.txt"
+const irregular_stems = read_forms(forms_file.utf8() else panic("the forms aren't UTF-8"))
+
+fn read_forms(file: Str) -> Map<Text, Text> {
+  var stems = Map<Text, Text>()
+  for row in file.lines() {
+    forms = row.words().map(regular_stem)
+    for form in forms[1..] { stems[form] = forms[0] }
+  }
+
+  stems
+}
+
 // Returns what's left of a word without its ending, so that "dances", "danced" and "dancing" all
 // meet. It needn't be a real word.
 pub fn stem(key: Str) -> Text {
+  regular = regular_stem(key)
+  irregular_stems.get(regular) else regular
+}
+
+fn regular_stem(key: Str) -> Text {
   base = without_e(without_tense(singular(key.trim_suffix("'s"))))
 
   // A longer word may have gained a letter, as in "travelled" and "panicked".

@@ -5,6 +5,7 @@ test "the forms of a word have one stem" {
     "shop shops shopped shopping",
     "hope hopes hoped hoping",
     "miss misses missed missing",
+    "think thinks thinking thought thoughts",
     "box boxes",
     "lunch lunches",
     "meet meeting meetings",
@@ -46,11 +47,9 @@ test "the forms of a word of three letters have one stem" {
   expect Set.of(["e", "es", "ed", "ing"].map(ending => stem("{start}{ending}"))).size == 1
 }
 
-const listed_forms: [u8] = embed "../words/forms.txt"
-
 test "the forms of each listed word have one stem, which is that word's alone" {
   var stems = Set<Text>()
-  for row in listed_forms.utf8_lossy().lines() {
+  for row in forms_file.utf8_lossy().lines() {
     root = stem(row.cut(' ').0)
     expect stems.add(root)
     for form in row.words() {
@@ -69,7 +68,10 @@ test "words that only look alike have different stems" {
   expect Set.of(pair.words().map(stem)).size == 2
 }
 
-test "any word has a stem" (word: Text) { expect stem(word).size <= word.size }
+test "any word has a stem" (word: Text) {
+  expect regular_stem(word).size <= word.size
+  expect stem(word) == regular_stem(word) or irregular_stems.has(regular_stem(word))
+}
 
 test "no word has two roles" {
   expect roles.size == Role.all.sum(each_role => each_role.words.words().count())
