@@ -60,3 +60,9 @@ test "he doesn't say that nothing is left when you use another form of a scrap's
   var cart = cart_of(["we never {word}", "{word} in peace"])
   expect tell(edit cart, told) == :poem
 }
+
+test "he makes no poem of scraps that share only a form of a small word with what you said" {
+  word = each("having", "today's", "it'll", "days")
+  var cart = cart_of(["lemons and {word}", "{word} for roses"])
+  expect tell(edit cart, "{word} a xylophone") == :nothing_relevant
+}
