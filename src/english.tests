@@ -77,3 +77,33 @@ test "no word has two roles" {
   expect roles.size == Role.all.sum(each_role => each_role.words.words().count())
   expect role("the") == :determiner and role("rain") == :telling
 }
+
+test "a contraction or a possessive is small just when its word is, and has its stem" {
+  ending = each("'s", "'ll", "'d", "'ve", "'re")
+  for word in roles.keys() + ["rain", "mother", "children"] {
+    if word.has('\'') { continue }
+
+    expect is_telling(word + ending) == is_telling(word) and stem(word + ending) == stem(word)
+  }
+}
+
+test "all the forms of a small word are small" {
+  forms = each(
+    "be am is are was were been being ain't",
+    "have has had having",
+    "do does did done doing",
+    "get gets got gotten getting",
+    "go goes went gone going",
+    "make makes made making",
+    "take takes took taken taking",
+    "come comes came coming",
+    "say says said saying",
+    "feel feels felt feeling",
+    "must mustn't might mightn't shall shan't would wouldn't wouldn't've",
+    "he him his himself she her hers herself",
+    "we ours ourselves you yours yourselves they theirs themselves",
+    "day days thing things lot lots bit bits kind kinds sort sorts one ones other others",
+  )
+
+  expect forms.words().filter(is_telling).is_empty()
+}
