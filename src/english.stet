@@ -31,31 +31,44 @@ const openers = """
   """
 
 const pronouns = """
-  me you him it us them mine yours ours myself yourself itself someone somebody something anyone
-  anything everyone everybody everything nobody nothing one
+  me you him it us them mine yours hers ours theirs myself yourself himself herself itself ourselves
+  yourselves themselves someone somebody something anyone anybody anything everyone everybody
+  everything nobody nothing one ones
   """
 
 const helpers = """
   am is are was were be been being have has had do does did will would shall should can could may
   might must cannot isn't aren't wasn't weren't haven't hasn't hadn't don't doesn't didn't won't
   wouldn't can't couldn't shouldn't i'm i've i'll i'd you're you've you'll you'd he's she's it's
-  we're we've we'll we'd they're they've he'd she'd he'll she'll that's there's what's let's
-  get gets got getting go goes going went gone make makes made take takes took come comes came
-  say says said feel feels felt
+  we're we've we'll we'd they're they've he'd she'd he'll she'll that's there's what's let's ain't
+  shan't having doing done get gets got gotten getting go goes going went gone make makes made
+  making take takes took taken taking come comes came coming say says said saying feel feels felt
+  feeling
   """
 
 // These are too common to be what someone's day was about.
 const fillers = """
   not never always ever again also just only even still very too quite really rather almost already
-  yet then now here there all both more most much many other such same own well back away once
-  today day thing things lot bit kind sort yes oh ok okay please
+  yet then now here there all both more most much many other others such same own well back away once
+  today day days thing things lot lots bit bits kind kinds sort sorts yes oh ok okay please
   """
 
 const roles =
   Map.of_pairs(Role.all.flat_map(role => role.words.words().map(word => (Text(word), role))))
 
-pub fn role(key: Str) -> Role { roles.get(key) else :telling }
+pub fn role(key: Str) -> Role {
+  roles.get(key) else roles.get(without_contraction(key)) else :telling
+}
+
 pub fn is_telling(key: Str) -> Bool { role(key) == :telling }
+
+// "'ve" is first because it can follow another, as in "wouldn't've".
+fn without_contraction(key: Str) -> Str {
+  var rest = key
+  for ending in ["'ve", "'s", "'ll", "'d", "'re", "n't"] { rest = rest.trim_suffix(ending) }
+
+  rest
+}
 
 // Each line of this file is a word, and then the forms of it that no rule finds.
 const forms_file: [u8] = embed "../words/forms.txt"
@@ -79,7 +92,7 @@ pub fn stem(key: Str) -> Text {
 }
 
 fn regular_stem(key: Str) -> Text {
-  base = without_e(without_tense(singular(key.trim_suffix("'s"))))
+  base = without_e(without_tense(singular(without_contraction(key))))
 
   // A longer word may have gained a letter, as in "travelled" and "panicked".
   has_extra = base.bytes.count(is_vowel) > 1 and (base.ends_with("ll") or base.ends_with("ck"))
