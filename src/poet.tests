@@ -66,3 +66,14 @@ test "he makes no poem of scraps that share only a form of a small word with wha
   var cart = cart_of(["lemons and {word}", "{word} for roses"])
   expect tell(edit cart, "{word} a xylophone") == :nothing_relevant
 }
+
+test "he doesn't turn on a part of a word" {
+  (head, tail) = each(
+    ("my rain um\u{ad}brella", "um rain again"),
+    ("the rain won´t", "can´t stand rain"),
+    ("cheap rain half\u{2011}price", "price of rain"),
+  )
+
+  var cart = cart_of([head, tail])
+  expect tell(edit cart, "rain") == :nothing_joins
+}
