@@ -17,6 +17,32 @@ test "a word is the same whatever its capitals, its apostrophe or how its accent
   expect keys("cafe\u{301}'s cafe\u{301}-bar") == keys("café's café-bar")
 }
 
+test "no invisible character changes which words there are, wherever it falls" {
+  chars = "Don't, 6:15 half-price cafe\u{301}".char_list()
+  expected = keys(Text.from_chars(chars))
+  ranges = unicode.property_ranges("Default_Ignorable_Code_Point") else panic("no such property")
+  for range in ranges.chunks(2) {
+    // The longest ranges are mostly unassigned.
+    for code in range[0]..=min(range[1], range[0] + 20) {
+      hidden = Char.of(u32(code)) else panic("not a character")
+
+      // A zero-width space is there to part words, and a mark of direction is shown as U+FFFD.
+      if hidden == '\u{200b}' or hidden.is_unsafe_to_print() { continue }
+
+      for at in 0..=chars.size {
+        expect keys(Text.from_chars(chars[..at] + [hidden] + chars[at..])) == expected
+      }
+    }
+  }
+
+  expect keys("wet\u{200b}rain") == ["wet", "rain"]
+}
+
+test "a word is the same with any kind of apostrophe or hyphen" {
+  (apostrophe, hyphen) = (each("'", "’", "‘", "´", "`", "ʼ"), each("-", "\u{2010}", "\u{2011}"))
+  expect keys("don{apostrophe}t half{hyphen}price") == ["don't", "half-price"]
+}
+
 test "accents with no letter under them aren't a word" {
   expect keys("\u{301}\u{301} ❤\u{fe0f}\u{fe0f}rain") == ["rain"]
 }
