@@ -40,7 +40,7 @@ pub fn read(writing: Str) -> Passage {
 
   proof encodes_back(chars)
   proof utf8_back(encoded(chars), tidy(writing))
-  for edit word in passage.words { word.key = unicode.name_key(word.spelling).replace("’", "'") }
+  for edit word in passage.words { word.key = key_of(word.spelling) }
 
   passage
 }
@@ -81,17 +81,42 @@ fn tidy(writing: Str) -> Text {
 
 // Some punctuation is part of a word when it's in the middle: "don't", "half-price", "6:15".
 fn is_in_word(chars: [Char], at: Size, follows_word: Bool) -> Bool {
-  char = chars[at]
+  char = plain(chars[at])
+  if is_invisible(char) { return follows_word }
   if is_letter_or_digit(char) { return true }
 
-  before = if at > 0 { chars[at - 1] } else { ' ' }
-  after = if at + 1 < chars.size { chars[at + 1] } else { ' ' }
   match char {
-    '\'' | '’' | '-' | '.' => follows_word and is_letter_or_digit(after)
-    ':' | ',' => before.is_digit() and after.is_digit()
+    '\'' | '-' | '.' => follows_word and is_letter_or_digit(visible_after(chars, at))
+    ':' | ',' => visible_before(chars, at).is_digit() and visible_after(chars, at).is_digit()
     else => follows_word and is_accent(char)
   }
 }
+
+fn visible_before(chars: [Char], at: Size) -> Char {
+  plain(chars[..at].last_where(char => not is_invisible(char)) else ' ')
+}
+
+fn visible_after(chars: [Char], at: Size) -> Char {
+  plain(chars[at + 1..].first_where(char => not is_invisible(char)) else ' ')
+}
+
+fn key_of(spelling: Str) -> Text {
+  var visible = ""
+  for char in spelling.chars {
+    if not is_invisible(char) { visible.push_char(plain(char)) }
+  }
+
+  unicode.name_key(visible)
+}
+
+table plain(char: Char) -> Char {
+  '’' or '‘' or '´' or '`' or 'ʼ' => '\''
+  '\u{2010}' or '\u{2011}'        => '-'
+  else                            => char
+}
+
+// A soft hyphen or a joiner is invisible. So is a zero-width space, but it's there to part words.
+fn is_invisible(char: Char) -> Bool { unicode.is_default_ignorable(char) and char != '\u{200b}' }
 
 fn is_letter_or_digit(char: Char) -> Bool { unicode.is_letter(char) or unicode.is_digit(char) }
 fn is_accent(char: Char) -> Bool { unicode.category(char) is :nonspacing_mark | :spacing_mark }
