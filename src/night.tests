@@ -107,3 +107,16 @@ test "he understands every command that /help lists" {
     expect not fresh.reply(command).contains("doesn't follow")
   }
 }
+
+test "each of your sentences is one scrap" {
+  (typed, count) = each(
+    ("I saw the prof! He waved.", 2),
+    ("आज बारिश हुई। मैं उदास हूँ।", 2),
+    ("I woke at 6 a.m. and ran.", 1),
+    ("It cost $.50 today.", 1),
+  )
+
+  var night = Night(1, 0)
+  _ = night.reply(typed)
+  expect night.cart.scraps.size == count
+}
