@@ -76,6 +76,22 @@ test "sentences end at a stop, but not after a title or inside a number" {
 
 fn in_full(passage: Passage) -> Text { passage.opening + write(passage.words, "\n") }
 
+test "sentences are parted where they were put together, whatever is inside them" {
+  inside = each("Dr. Ito", "e.g. Rome", "6 a.m.", "6 p.m.,", "tea etc.", "3.50", ".50", "$.50")
+  (last_word, stop) =
+    (each("rain", "6", "p.m", "etc", "prof"), each(".", "?", ".!", "。", "؟", "।"))
+
+  // Nothing tells this from a title before a name.
+  if (last_word, stop) == ("prof", ".") { return }
+
+  first = "We had {inside} and then {last_word}{stop} "
+  expect read("{first}It rained.").sentences().map(in_full) == [first, "It rained."]
+}
+
+test "a sentence needn't start with a capital" {
+  expect sentences("it rained. 50 came...5 left") == ["it rained", "50 came", "5 left"]
+}
+
 test "a sentence keeps the marks that open it" {
   expect read(`Hello. "Is it you?" (I asked.) ¿Qué?No`).sentences().map(in_full)
     == ["Hello. ", `"Is it you?" `, "(I asked.) ", "¿Qué?", "No"]
