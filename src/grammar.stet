@@ -44,7 +44,7 @@ pub fn places(words: [Word]) -> List<Place> {
 }
 
 fn pause_after(word: Word, is_last: Bool) -> Pause {
-  if word.ends_sentence() { return :full_stop }
+  if word.ends_sentence { return :full_stop }
 
   // It's torn.
   if is_last {

@@ -5,6 +5,7 @@ pub data Word {
   spelling: Text,
   key: Text,  // Two words are the same word if their keys are equal.
   gap: Text,  // The punctuation, spaces and line breaks between this word and the next.
+  ends_sentence: Bool = false,
 }
 
 pub data Passage {
@@ -14,7 +15,12 @@ pub data Passage {
 
 // These end in a period that doesn't end a sentence.
 const abbreviations: List<Text> = ["mr", "mrs", "ms", "dr", "st", "prof", "vs", "e.g", "i.e"]
-const stops = ascii_set(".?!")
+
+// These end in one that does only if a capital comes next.
+const closing_abbreviations: List<Text> = ["a.m", "p.m", "etc"]
+
+// The first and last of each run of marks, such as "?" and "。", that end a sentence.
+const stops = unicode.property_ranges("Sentence_Terminal") else panic("no such property")
 
 pub fn read(writing: Str) -> Passage {
   // The words and their punctuation are the writing, with nothing added, lost or moved.
@@ -40,9 +46,19 @@ pub fn read(writing: Str) -> Passage {
 
   proof encodes_back(chars)
   proof utf8_back(encoded(chars), tidy(writing))
-  for edit word in passage.words { word.key = key_of(word.spelling) }
-
+  passage.label_words()
   passage
+}
+
+fn Passage.label_words(edit self) {
+  claim as_written(self) == as_written(old self)
+
+  var next_letter = ' '
+  for edit word in reverse @words {
+    word.key = key_of(word.spelling)
+    word.ends_sentence = word.has_stop(next_letter)
+    next_letter = word.spelling.chars.first() else panic("a word has a letter")
+  }
 }
 
 fn Passage.extend_word(edit self, char: Char) {
@@ -121,9 +137,19 @@ fn is_invisible(char: Char) -> Bool { unicode.is_default_ignorable(char) and cha
 fn is_letter_or_digit(char: Char) -> Bool { unicode.is_letter(char) or unicode.is_digit(char) }
 fn is_accent(char: Char) -> Bool { unicode.category(char) is :nonspacing_mark | :spacing_mark }
 
-pub fn Word.ends_sentence(self) -> Bool {
-  @gap.find_in(stops) is not none and not abbreviations.has(@key)
+// `next_letter` begins the next word, and is a space if there's none.
+fn Word.has_stop(self, next_letter: Char) -> Bool {
+  is_abbreviated = abbreviations.has(@key)
+    or (closing_abbreviations.has(@key) and not unicode.is_upper(next_letter))
+  var marks = if is_abbreviated { @gap.trim_prefix(".") } else { @gap[..] }
+
+  // The period in ".50" is a decimal point.
+  if next_letter.is_digit() and not marks.ends_with("..") { marks = marks.trim_suffix(".") }
+
+  marks.chars.any(is_stop)
 }
+
+fn is_stop(char: Char) -> Bool { stops.chunks(2).any(run => run[0] <= Int(char) <= run[1]) }
 
 pub fn Passage.sentences(self) -> List<Passage> {
   // Every word is in one sentence, in its place, and a sentence runs on until a word ends it.
@@ -133,25 +159,25 @@ pub fn Passage.sentences(self) -> List<Passage> {
     == if @words.is_empty() {
       0
     } else {
-      @words[..@words.size - 1].count(word => word.ends_sentence()) + 1
+      @words[..@words.size - 1].count(word => word.ends_sentence) + 1
     }
 
   var sentences = List<Passage>(), start = 0, opening = @opening
   for at, word in @words {
     invariant start <= at and (at < @words.size or start == at)
     invariant sentences.flat_map(sentence => bare(sentence.words)) == bare(@words[..start])
-    invariant every other in @words[start..at] { not other.ends_sentence() }
+    invariant every other in @words[start..at] { not other.ends_sentence }
     invariant sentences.size
       == if at == @words.size and at > 0 {
-        @words[..at - 1].count(other => other.ends_sentence()) + 1
+        @words[..at - 1].count(other => other.ends_sentence) + 1
       } else {
-        @words[..at].count(other => other.ends_sentence())
+        @words[..at].count(other => other.ends_sentence)
       }
 
     if at == @words.size - 1 {
       sentences.push(Passage { opening, words: @words[start..] })
       start = at + 1
-    } else if word.ends_sentence() {
+    } else if word.ends_sentence {
       (closing, next_opening) = part_gap(word.gap)
       sentences.push(Passage {
         opening,
@@ -209,7 +235,7 @@ pub spec fn quoted(words: [Word], line_break: [u8]) -> [u8] {
 spec fn bare(words: [Word]) -> [(Text, Text)] { words.map(word => (word.spelling, word.key)) }
 
 spec fn is_one_sentence(words: [Word]) -> Bool {
-  words.size > 0 and every word in words[..words.size - 1] { not word.ends_sentence() }
+  words.size > 0 and every word in words[..words.size - 1] { not word.ends_sentence }
 }
 
 spec fn as_written(passage: Passage) -> [u8] {
