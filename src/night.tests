@@ -60,6 +60,15 @@ test "an ellipsis is shown only where words are left out" {
   expect shown.starts_with("…") == (before > 25) and shown.ends_with("…") == (after > 25)
 }
 
+test "a piece's brackets can be told from its scrap's own" {
+  var night = Night(1, 0)
+  for line in ["/paste [out in rain] out in rain", "/paste rain for roses", "storm"] {
+    _ = night.hear(line)
+  }
+
+  expect night.reply("/unpick").lines()[3] == "      [[[out in rain]]] out in rain"
+}
+
 test "a mistyped command doesn't fall into the cart" {
   var night = Night(1, 0)
   expect night.reply("/unpik 1") == "He doesn't follow. /help lists what he understands."
