@@ -69,6 +69,32 @@ test "a piece's brackets can be told from its scrap's own" {
   expect night.reply("/unpick").lines()[3] == "      [[[out in rain]]] out in rain"
 }
 
+table Mark | typed: Str {
+  opening  | "["
+  closing  | "]"
+  space    | " "
+}
+
+// Returns what's between the longest run of "[" and the longest of "]", which mustn't have rivals.
+fn most_bracketed(shown: Str) -> Text {
+  var opening = "[", closing = "]"
+  while shown.contains("{opening}[") { opening.add("[") }
+  while shown.contains("{closing}]") { closing.add("]") }
+
+  expect shown.count(opening) == 1 and shown.count(closing) == 1
+  (shown.cut_text(opening).1 else panic("no bracket in {shown}")).cut_text(closing).0
+}
+
+test "whatever brackets a scrap has, the most are around the piece" (gaps: [List<Mark>; 4]) {
+  marks = gaps.map(gap => gap.map(mark => mark.typed).join(""))
+  var night = Night(1, 0)
+  _ = night.hear("/paste {marks[0]}out {marks[1]}in {marks[2]}rain{marks[3]}")
+  _ = night.hear("/paste rain for roses")
+  said = night.reply("storm")
+  piece = most_bracketed(night.reply("/unpick").lines()[3])
+  expect said.lines()[0] == "   1  {piece} for roses"
+}
+
 test "a mistyped command doesn't fall into the cart" {
   var night = Night(1, 0)
   expect night.reply("/unpik 1") == "He doesn't follow. /help lists what he understands."
