@@ -83,16 +83,33 @@ fn origin(cart: Cart, piece: Piece) -> Text {
 
 // Returns the piece's scrap, with brackets around the piece.
 fn in_context(cart: Cart, piece: Piece) -> Text {
+  spec count = brackets_for(cart.scraps[piece.scrap].passage)
   claim result
     == lead_up(cart.scraps[piece.scrap].passage, piece.start).bytes
-      + "["
+      + "[".repeat(count)
       + text.quoted(piece.words, " / ")
-      + "]"
+      + "]".repeat(count)
       + follow_on(cart.scraps[piece.scrap].passage, piece.start + piece.words.size).bytes
 
   passage = cart.scraps[piece.scrap].passage
   end = piece.start + piece.words.size
-  "{lead_up(passage, piece.start)}[{text.quote(piece.words, line_break)}]{follow_on(passage, end)}"
+  brackets = brackets_for(passage)
+  marked = "[".repeat(brackets) + text.quote(piece.words, line_break) + "]".repeat(brackets)
+  "{lead_up(passage, piece.start)}{marked}{follow_on(passage, end)}"
+}
+
+// A piece gets more brackets than its scrap has in a row, so that they stand out.
+fn brackets_for(passage: Passage) -> Size {
+  claim result >= 1
+
+  var most = most_brackets_in_a_row(passage.opening)
+  for word in passage.words { most = max(most, most_brackets_in_a_row(word.gap)) }
+
+  most + 1
+}
+
+fn most_brackets_in_a_row(marks: [u8]) -> Size {
+  marks.chunks_by(mark => mark).filter(run => run[0] is '[' | ']').map(run => run.size).max() else 0
 }
 
 fn lead_up(passage: Passage, start: Size) -> Text {
