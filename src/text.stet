@@ -26,6 +26,9 @@ pub fn read(writing: Str) -> Passage {
   // The words and their punctuation are the writing, with nothing added, lost or moved.
   claim as_written(result) == tidy(writing)
 
+  // Joins compare keys, so a key has to be that of the word that's printed.
+  claim every word in result.words { word.key == key_of(word.spelling) }
+
   chars = tidy(writing).char_list()
   var passage = Passage { opening: "", words: [] }, was_in_word = false
   for at, char in chars {
@@ -52,6 +55,7 @@ pub fn read(writing: Str) -> Passage {
 
 fn Passage.label_words(edit self) {
   claim as_written(self) == as_written(old self)
+  claim every word in @words { word.key == key_of(word.spelling) }
 
   var next_letter = ' '
   for edit word in reverse @words {
