@@ -3,14 +3,15 @@
 import unicode
 import ./night { Night }
 
-// The words that go together, for all that these tests tell him about.
+// The words that go together, for all that these tests tell him about. A form is listed too if
+// `forms_of` can't spell it.
 const families: List<Text> = [
   """
     rain rainy raincoat umbrella wet soak drench puddle storm thunder drizzle downpour flood damp
-    weather cloud
+    weather cloud wetter wettest wetted wetting drenches puddled puddling drizzled drizzling
     """,
-  "cat kitten purr pet vet",
-  "dog puppy puppies bark leash terrier pet vet",
+  "cat kitten purr pet petted petting vet vetted vetting",
+  "dog puppy puppies bark leash leashes terrier pet petted petting vet vetted vetting",
   "zither",
   "half-price",
   "naïveté",
