@@ -34,9 +34,9 @@ Build it with `stet build`, and run `tmp/main`. With `tmp/main --seed 5`, type:
 | `/help`, `/quit` | list these, or say good night |
 
 He starts with 300 generated scraps. `--scraps N` changes that, and with `--scraps 0` he has only
-what you give him. `--seed N` repeats a night. Nothing is saved. The litter and the topics that he
-knows are in words/, and are built into the program. He answers at once from an ordinary cart, and
-in some seconds from one of a million words.
+what you give him. `--seed N` repeats a night. Nothing is saved. The litter, and the topics and
+irregular forms that he knows, are in words/, and are built into the program. He answers at once from
+an ordinary cart, and in some seconds from one of a million words.
 
 ## What's proved
 Every line is checked before it's said. It's proved that the check passes just the lines that keep
@@ -62,7 +62,8 @@ It's also proved that:
   changes a scrap or a line afterward.
 - Any line can be unpicked, which names its two scraps and brackets the very pieces that he said.
 - The list for `/cart` has one row for each unused scrap, in order.
-- Splitting text into words adds, loses and moves nothing, once the text has been tidied.
+- Splitting text into words adds, loses and moves nothing, once the text has been tidied. Whether
+  two of its words count as the same depends only on how they're spelled.
 
 The proofs say nothing of a call that crashes or never ends. They stop at the lines of text that go
 to be printed.
@@ -73,7 +74,9 @@ to be printed.
 - Which line he picks, how it sounds, that a piece has at most nine words, and how many lines follow
   the first.
 - Understanding commands, such as the number after `/unpick`, and cutting a paste into scraps.
-- The text around the brackets of `/unpick`, the text of each row of `/cart`, and the other messages.
+- That your sentences keep their punctuation as they fall in.
+- The text around the brackets of `/unpick`, and that they can be told from a scrap's own.
+- The text of each row of `/cart`, and the other messages.
 - The generated litter, reading and printing at the terminal, and speed on a large paste.
 
 Generated nights are checked against the rules from nothing but what's typed and printed. They have
