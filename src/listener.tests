@@ -13,7 +13,13 @@ const families: List<Text> = [
   "cat kitten purr pet petted petting vet vetted vetting",
   "dog puppy puppies bark leash leashes terrier pet petted petting vet vetted vetting",
   "zither",
-  "half-price",
+  "half halve halved halving",
+  """
+    money rent bill pay paid bank debt cash cashes coin wallet tax taxes price priced pricing
+    expensive cheap cheaper cheapest afford loan
+    """,
+  "ox",
+  "of-the-ox",
   "naïveté",
 ]
 
@@ -21,6 +27,11 @@ const forms = families.map(family => Set.of(family.words().list().flat_map(forms
 
 fn forms_of(word: Str) -> List<Text> {
   ["", "s", "'s", "ed", "ing"].map(ending => "{word}{ending}")
+}
+
+// A small word is in no family, so it needn't be left out here.
+fn is_in_family(word: Str, family: Set<Text>) -> Bool {
+  family.has(word) or word.split('-').any(part => part.char_count() >= 3 and family.has(part))
 }
 
 fn words_in(writing: Str) -> List<Text> {
@@ -133,9 +144,10 @@ pub fn Listener.say_good_night(edit self) {
 }
 
 fn Listener.relevant_scraps(self, told: [Text]) -> List<Int> {
-  raised = forms.filter(family => told.any(word => family.has(word)))
+  raised = forms.filter(family => told.any(word => is_in_family(word, family)))
   List<Int>.filled_by(@scraps.size, at => at).filter(at => {
-    not @used.has(at) and @scraps[at].words.any(word => raised.any(family => family.has(word)))
+    not @used.has(at)
+      and @scraps[at].words.any(word => raised.any(family => is_in_family(word, family)))
   })
 }
 

@@ -155,3 +155,41 @@ test "each of your sentences is one scrap" {
   _ = night.reply(typed)
   expect night.cart.scraps.size == count
 }
+
+// Pastes each scrap, and then returns his reply to what he's told.
+fn Night.reply_from(edit self, scraps: [Str], told: Str) -> Text {
+  for scrap in scraps { _ = @hear("/paste {scrap}") }
+
+  @reply(told)
+}
+
+fn one_line(number: Int, line: Str, left: Int) -> Text {
+  "   {number}  {line}\n\n(2 used, 1 of yours picked up, {left} in the cart)"
+}
+
+fn no_poem(reason: Str, left: Int) -> Text {
+  "{reason}\n(0 used, 1 of yours picked up, {left} in the cart)"
+}
+
+test "a part of your word, or of a scrap's, is enough for a poem" {
+  (head, tail, told, line) = each(
+    ("in the rain", "rain at noon", "I was rain-soaked.", "in the rain at noon"),
+    ("my rain-soaked coat", "coat for rain", "My umbrella.", "my rain-soaked coat for rain"),
+  )
+
+  var night = Night(1, 0)
+  expect night.reply_from([head, tail], told) == one_line(1, line, left: 1)
+}
+
+test "a short or small part isn't enough" {
+  var night = Night(1, 0)
+  scraps = ["my new e-bike", "e-bike for sale", "a jack-in-the-box for sale"]
+  expect night.reply_from(scraps, "An e-mail.") == no_poem(nothing_relevant, left: 4)
+  expect night.reply("Over-the-counter.") == no_poem(nothing_relevant, left: 5)
+}
+
+test "scraps that share only a part of a word won't join" {
+  var night = Night(1, 0)
+  scraps = ["I was rain-soaked", "rain at noon", "soaked by drizzle"]
+  expect night.reply_from(scraps, "Rain.") == no_poem(nothing_joins, left: 4)
+}

@@ -40,6 +40,7 @@ test "an ordinary day gets a poem from a full cart" {
     "My cat died.",
     "It was a good day",
     "I can't pay the rent",
+    "I was rain-soaked.",
   )
 
   expect tell(edit cart, day) == :poem and cart.lines.size >= 2
@@ -72,8 +73,16 @@ test "he doesn't turn on a part of a word" {
     ("my rain um\u{ad}brella", "um rain again"),
     ("the rain won´t", "can´t stand rain"),
     ("cheap rain half\u{2011}price", "price of rain"),
+    ("I was rain-soaked", "rain at noon"),
+    ("I was rain-soaked", "soaked by drizzle"),
+    ("out in rain", "rain-soaked at noon"),
   )
 
   var cart = cart_of([head, tail])
+  expect tell(edit cart, "rain") == :nothing_joins
+}
+
+test "a word with hyphens is one word of a piece's three" {
+  var cart = cart_of(["rain-soaked coat", "coat for rain"])
   expect tell(edit cart, "rain") == :nothing_joins
 }

@@ -1,4 +1,5 @@
 // Decides which scraps touch on what the sweeper was told.
+import unicode
 import ./english
 import ./text { Passage, Word }
 
@@ -9,6 +10,9 @@ pub const topics = read_topics(topics_file.utf8() else panic("the topics aren't 
 fn read_topics(file: Str) -> List<Set<Text>> {
   file.split_text("\n\n").map(paragraph => Set.of(paragraph.words().map(english.stem)))
 }
+
+// A shorter part of a word with hyphens, such as the "e" of "e-mail", counts for nothing.
+const fewest_letters_in_part = 3
 
 // `named` is a form of a word that he was told, and `related` shares a topic with one.
 pub type Touch = unrelated | related | named
@@ -21,13 +25,9 @@ pub fn Subject.of(told: Passage) -> Subject {
     (result.touch(word) != :unrelated) == any said in told.words { are_linked(said.key, word.key) }
   }
 
-  named = Set.of(
-    told.words.filter(word => english.is_telling(word.key)).map(word => english.stem(word.key))
-  )
+  named = Set.of(told.words.flat_map(word => stems_of(word.key)))
   prove every stem in named {
-    any said in told.words {
-      english.is_telling(said.key) and english.stem(said.key) == stem
-    }
+    any said in told.words { has_stem(said.key, stem) }
   }
 
   var related = Set<Text>()
@@ -43,7 +43,7 @@ pub fn Subject.of(told: Passage) -> Subject {
   prove every topic in topics {
     if topic.has_any(named) {
       any said in told.words {
-        english.is_telling(said.key) and topic.has(english.stem(said.key))
+        any stem in topic { has_stem(said.key, stem) }
       }
     }
   }
@@ -52,14 +52,14 @@ pub fn Subject.of(told: Passage) -> Subject {
 }
 
 pub fn Subject.touch(self, word: Word) -> Touch {
-  spec root = english.stem(word.key)
-  claim (result != :unrelated)
-    == (english.is_telling(word.key) and (@named.has(root) or @related.has(root)))
+  claim (result != :unrelated) == any stem: Text {
+    has_stem(word.key, stem) and (@named.has(stem) or @related.has(stem))
+  }
 
-  if not english.is_telling(word.key) { return :unrelated }
+  stems = stems_of(word.key)
+  if stems.any(stem => @named.has(stem)) { return :named }
 
-  stem = english.stem(word.key)
-  if @named.has(stem) { :named } else if @related.has(stem) { :related } else { :unrelated }
+  if stems.any(stem => @related.has(stem)) { :related } else { :unrelated }
 }
 
 pub fn Subject.is_touched_by(self, words: [Word]) -> Bool {
@@ -68,10 +68,37 @@ pub fn Subject.is_touched_by(self, words: [Word]) -> Bool {
   words.any(word => @touch(word) != :unrelated)
 }
 
-// Neither word is small, and they have the same stem or share a topic.
+// Returns the stems of the word and of the parts between its hyphens, for those that count.
+fn stems_of(key: Str) -> List<Text> {
+  claim every stem: Text { result.has(stem) == has_stem(key, stem) }
+
+  whole: List<Text> = if english.is_telling(key) { [english.stem(key)] } else { [] }
+  if not key.has('-') { return whole }
+
+  whole + key.split('-').list().filter(is_telling_part).map(english.stem)
+}
+
+fn is_telling_part(part: Str) -> Bool {
+  english.is_telling(part) and letters_in(part) >= fewest_letters_in_part
+}
+
+fn letters_in(part: Str) -> Int { part.char_list().count(unicode.is_letter) }
+
+// The terms that the claims use.
+
+// The words, or parts of them, have the same stem or share a topic.
 spec fn are_linked(key: Str, other_key: Str) -> Bool {
-  (stem, other_stem) = (english.stem(key), english.stem(other_key))
-  english.is_telling(key)
-    and english.is_telling(other_key)
-    and (stem == other_stem or any topic in topics { topic.has(stem) and topic.has(other_stem) })
+  any stem: Text, other_stem: Text {
+    has_stem(key, stem)
+      and has_stem(other_key, other_stem)
+      and (stem == other_stem or any topic in topics { topic.has(stem) and topic.has(other_stem) })
+  }
+}
+
+// It's the stem of the word, or of a part with three letters or more, and that isn't a small word.
+spec fn has_stem(key: Str, stem: Str) -> Bool {
+  (english.is_telling(key) and english.stem(key) == stem)
+    or (key.has('-') and any part in key.split('-').list() {
+      english.is_telling(part) and letters_in(part) >= 3 and english.stem(part) == stem
+    })
 }

@@ -21,3 +21,54 @@ test "a topic doesn't lead on to another" {
 test "no topic lists a small word, which could never match" {
   expect text.read(topics_file.utf8_lossy()).words.all(word => english.is_telling(word.key))
 }
+
+test "a word with hyphens counts as itself and as each part, whichever side it's on" {
+  hyphen = each("-", "\u{2010}", "\u{2011}")
+  (compound, other, touch) = each(
+    ("rain-soaked", "rain", Touch.named),
+    ("Rain-Soaked", "soaking", Touch.named),
+    ("rain-soaked", "umbrella", Touch.related),
+    ("rain-soaked", "storm-tossed", Touch.related),
+    ("rain-soaked", "gin-soaked", Touch.named),
+    ("rain-soaked", "lemon-scented", Touch.unrelated),
+    ("fine-tooth-comb", "teeth", Touch.named),
+    ("jack-in-the-box", "boxes", Touch.named),
+    ("e-bike", "car", Touch.related),
+    ("to-do", "to-dos", Touch.named),
+    ("mi-été", "été", Touch.named),
+  )
+
+  typed = compound.replace("-", hyphen)
+  expect touches(typed, other) == [touch] and touches(other, typed) == [touch]
+}
+
+test "a part counts for nothing if it's small or has fewer than three letters" {
+  (compound, other) = each(
+    ("e-mail", "e-bike"),
+    ("over-the-counter", "jack-in-the-box"),
+    ("even-handed", "evening"),
+    ("ox-cart", "ox"),
+    ("tv-set", "cinema"),
+    ("çà-et-là", "çà"),
+    ("c\u{327}a\u{300}-et-là", "çà"),
+    ("서울-부산", "서울"),
+    ("100-metre", "100"),
+  )
+
+  expect touches(compound, other) == [:unrelated] and touches(other, compound) == [:unrelated]
+}
+
+test "a short word still counts when it's whole" {
+  expect touches("ox tv 100", "ox cinema 100") == [:named, :related, :named]
+}
+
+test "only hyphens make parts" {
+  (word, part) = each(
+    ("bus.It", "bus"),
+    ("o'clock", "clock"),
+    ("car\u{ad}pet", "pet"),
+    ("今天下大雨我很难过", "下大雨"),
+  )
+
+  expect touches(word, part) == [:unrelated] and touches(part, word) == [:unrelated]
+}
