@@ -19,7 +19,8 @@ pub data Piece { scrap: Size, start: Size, words: List<Word> }
 // The head's last word is the tail's first. It's cut from both scraps, and said once.
 pub data Line { head: Piece, tail: Piece }
 
-// The keys of three words in a row. No piece is shorter, so no piece can be said twice.
+// The keys of three words in a row of a line, inside a piece or across the join. No piece is
+// shorter, so no piece can be said twice.
 pub data Stretch { first: Text, second: Text, third: Text }
 pub const shortest_piece = 3
 
@@ -99,7 +100,7 @@ pub fn Cart.recite(edit self, line: Line) -> Bool {
 
   if not @can_cut(line.head) or not @can_cut(line.tail) or not line.is_joined() { return false }
 
-  stretches = line.head.stretches() + line.tail.stretches()
+  stretches = line.stretches()
   if has_repeat(stretches) or stretches.any(stretch => @said.has(stretch)) { return false }
 
   @lines.push(line)
@@ -146,11 +147,17 @@ pub fn stretch_at(words: [Word], at: Size) -> Stretch {
   Stretch { first: words[at].key, second: words[at + 1].key, third: words[at + 2].key }
 }
 
-fn Piece.stretches(self) -> List<Stretch> {
-  require @words.size >= shortest_piece
-  claim result == stretches_of(@words)
+// The word before the join, the shared word, and the word after it.
+pub fn stretch_across(head: [Word], tail: [Word]) -> Stretch {
+  Stretch { first: head[head.size - 2].key, second: tail[0].key, third: tail[1].key }
+}
 
-  List.filled_by(@words.size - 2, at => stretch_at(@words, at))
+fn Line.stretches(self) -> List<Stretch> {
+  require @is_joined(), @tail.words.size >= shortest_piece
+  claim result == stretches_in(self)
+
+  words = @words()
+  List.filled_by(words.size - 2, at => stretch_at(words, at))
 }
 
 fn has_repeat(stretches: [Stretch]) -> Bool {
@@ -201,18 +208,21 @@ pub proof fn Cart.never_repeats_a_line(self, earlier: Size, later: Size) {
   prove stretches_in(@lines[later])[0] == stretch_at(@lines[later].words(), 0)
 }
 
-// In a line that the cart allows, the stretches on each side of the join are unsaid and different.
+// In a line that the cart allows, the stretches before, across and after the join are unsaid and
+// different.
 pub proof fn Cart.join_is_unsaid(self, line: Line) {
   require @allows(line)
 
-  spec (head, tail) = (line.head, line.tail)
-  claim head.words.size >= 3 and tail.words.size >= 3
-  claim not @has_said(stretch_at(head.words, head.words.size - 3))
-  claim not @has_said(stretch_at(tail.words, 0))
-  claim stretch_at(head.words, head.words.size - 3) != stretch_at(tail.words, 0)
+  spec (head, tail) = (line.head.words, line.tail.words)
+  spec (before, after) = (stretch_at(head, head.size - 3), stretch_at(tail, 0))
+  spec across = stretch_across(head, tail)
+  claim head.size >= 3 and tail.size >= 3
+  claim not @has_said(before) and not @has_said(across) and not @has_said(after)
+  claim before != across and across != after and before != after
 
-  prove stretches_in(line)[head.words.size - 3] == stretch_at(head.words, head.words.size - 3)
-  prove stretches_in(line)[head.words.size - 2] == stretch_at(tail.words, 0)
+  prove stretches_in(line)[head.size - 3] == before
+  prove stretches_in(line)[head.size - 2] == across
+  prove stretches_in(line)[head.size - 1] == after
 }
 
 // The rules, as the claims state them.
@@ -276,7 +286,9 @@ pub spec fn draws_on(line: Line, scrap: Int) -> Bool {
 }
 
 spec fn stretches_in(line: Line) -> [Stretch] {
-  stretches_of(line.head.words) + stretches_of(line.tail.words)
+  if line.tail.words.is_empty() { return [] }
+
+  stretches_of(line.head.words + line.tail.words[1..])
 }
 
 spec fn stretches_of(words: [Word]) -> [Stretch] {

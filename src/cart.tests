@@ -41,3 +41,10 @@ test "words that were said aren't said again, even from another scrap" {
   expect not cart.recite(Line { head: cart.piece(2, 2, 5), tail: cart.piece(4, 0, 4) })
   expect cart.recite(Line { head: cart.piece(3, 1, 4), tail: cart.piece(4, 0, 4) })
 }
+
+test "the words across a join can't also be elsewhere in the line" {
+  var cart = cart_of(["good coffee for me and good coffee", "coffee for you"])
+  tail = cart.piece(1, 0, 3)
+  expect not cart.recite(Line { head: cart.piece(0, 0, 7), tail })
+  expect cart.recite(Line { head: cart.piece(0, 1, 7), tail })
+}

@@ -162,11 +162,25 @@ fn Listener.can_join(self, scraps: [Int]) -> Bool {
   }
 
   unsaid.any(((from, head)) => {
-    unsaid.any(((to, tail)) => from != to and head[2] == tail[0] and head != tail)
+    unsaid.any(((to, tail)) => from != to and head[2] == tail[0] and @is_new(head + tail[1..]))
   })
 }
 
+// No three of the line's words in a row have been heard, in it or before it.
+fn Listener.is_new(self, line: [Text]) -> Bool {
+  stretches = Set.of(stretches_in(line))
+  stretches.size == line.size - 2 and not stretches.has_any(@stretches)
+}
+
+fn stretches_in(words: [Text]) -> List<List<Text>> {
+  List.filled_by(words.size - 2, at => copy words[at..at + 3])
+}
+
 fn Listener.check_line(edit self, line: Str, relevant: [Int]) {
+  heard = copy words_in(line)[1..]
+  expect @is_new(heard)
+  @stretches.extend(stretches_in(heard))
+
   number = @unpicked.size + 1
   unpicked = @night.hear("/unpick {number}")
   expect unpicked[1] == line
@@ -177,7 +191,7 @@ fn Listener.check_line(edit self, line: Str, relevant: [Int]) {
   expect words_in(joint) == words_in(head).last_items(1) and words_in(joint) == words_in(tail)[..1]
   expect tail.starts_with(joint)
   expect line.trim() == "{number}  {head}{tail[joint.size..]}".replace(" / ", " ")
-  expect words_in(line)[1..] == words_in(head) + words_in(tail)[1..]
+  expect heard == words_in(head) + words_in(tail)[1..]
   @unpicked.push(unpicked)
 }
 
@@ -198,8 +212,6 @@ fn Listener.use_piece(edit self, origin: Str, shown: Str, relevant: [Int]) -> Te
 
   piece = words_in(parts[1])
   expect 3 <= piece.size <= 9
-  for start in 0..piece.size - 2 { expect @stretches.add(copy piece[start..start + 3]) }
-
   parts[1]
 }
 

@@ -193,3 +193,53 @@ test "scraps that share only a part of a word won't join" {
   scraps = ["I was rain-soaked", "rain at noon", "soaked by drizzle"]
   expect night.reply_from(scraps, "Rain.") == no_poem(nothing_joins, left: 4)
 }
+
+test "three words that met across a join don't meet again, and he finds another line" {
+  var night = Night(1, 0)
+  expect night.reply_from(["the good coffee", "coffee for once"], "Coffee.")
+    == one_line(1, "the good coffee for once", left: 1)
+  expect night.reply_from(["very good coffee", "coffee for two"], "Coffee.")
+    == no_poem(nothing_joins, left: 4)
+  expect night.reply_from(["coffee at noon"], "Coffee.")
+    == one_line(2, "very good coffee at noon", left: 4)
+}
+
+test "three words that met across a join aren't cut from a scrap later" {
+  var night = Night(1, 0)
+  expect night.reply_from(["the good coffee", "coffee for once"], "Coffee.")
+    == one_line(1, "the good coffee for once", left: 1)
+  expect night.reply_from(["good coffee for", "for coffee lovers"], "Coffee.")
+    == no_poem(nothing_joins, left: 4)
+}
+
+test "three words of a piece don't meet across a later join, in any capitals or punctuation" {
+  var night = Night(1, 0)
+  expect night.reply_from(["good coffee for", "for coffee lovers"], "Coffee.")
+    == one_line(1, "good coffee for coffee lovers", left: 1)
+  expect night.reply_from(["very GOOD coffee", "Coffee, for once"], "Coffee.")
+    == no_poem(nothing_joins, left: 4)
+}
+
+test "the three words across a join don't repeat its own head or tail" {
+  (head, tail) = each(("rain rain rain", "rain rain again"), ("more rain rain", "rain rain rain"))
+  var night = Night(1, 0)
+  expect night.reply_from([head, tail], "Rain.") == no_poem(nothing_joins, left: 3)
+}
+
+test "a stretch doesn't run from one line into the next" {
+  var night = Night(1, 0)
+  expect night.reply_from(["the good coffee", "coffee for once"], "Coffee.")
+    == one_line(1, "the good coffee for once", left: 1)
+  expect night.reply_from(["more hot tea", "tea for two"], "Tea.")
+    == one_line(2, "more hot tea for two", left: 2)
+  expect night.reply_from(["for once more sugar", "sugar on top"], "Sugar.")
+    == one_line(3, "for once more sugar on top", left: 3)
+}
+
+test "a word with hyphens is one word of a stretch" {
+  var night = Night(1, 0)
+  expect night.reply_from(["my rain-soaked coat", "coat for rain"], "Rain.")
+    == one_line(1, "my rain-soaked coat for rain", left: 1)
+  expect night.reply_from(["my rain soaked coat", "coat in drizzle"], "Rain.")
+    == one_line(2, "my rain soaked coat in drizzle", left: 2)
+}

@@ -2,7 +2,7 @@
 //
 // A line that keeps the rules still does when both its pieces are cut down to the three words at
 // the join. So it's enough to look for two stretches that can be joined.
-import ./cart { Cart, Line, Piece, Stretch, shortest_piece, stretch_at }
+import ./cart { Cart, Line, Piece, Stretch, shortest_piece, stretch_across, stretch_at }
 import ./text { Word }
 
 // A piece of three words. It borrows them, since there's a spot for nearly every word in the cart.
@@ -20,7 +20,7 @@ pub fn find_line(cart: Cart, scraps: [Size]) -> Line? {
   }
 
   spots = unsaid_spots(cart, scraps)
-  if join_any(spots) is some(line) { return line }
+  if join_any(cart, spots) is some(line) { return line }
 
   prove every line: Line { not is_possible(cart, scraps, line) } by {
     if is_possible(cart, scraps, line) { cart.join_is_unsaid(line) }
@@ -29,42 +29,32 @@ pub fn find_line(cart: Cart, scraps: [Size]) -> Line? {
   none
 }
 
-fn join_any(spots: [Spot]) -> Line? {
-  claim if result is some(line) {
-    any head in spots, tail in spots {
-      can_join(head, tail) and line.head == head.piece() and line.tail == tail.piece()
-    }
+fn join_any(cart: Cart, spots: [Spot]) -> Line? {
+  claim if result is some(line) { is_made_of(cart, spots, spots, line) }
+  claim if result is none { none_join(cart, spots, spots) }
+
+  tails_by_word = spots.group_by(spot => spot.words[0].key)
+  for word, heads in spots.group_by(spot => spot.words[2].key) {
+    tails = tails_by_word.get(word) else continue
+    if try_pairs(cart, thin_out(heads), thin_out(tails)) is some(line) { return line }
   }
 
-  claim if result is none {
-    every head in spots, tail in spots { not can_join(head, tail) }
-  }
+  none
+}
 
-  groups = spots.group_by(spot => spot.words[2].key)
-  var heads_by_word = Map<Text, List<Spot>>()
-  for word, heads in groups {
-    invariant every other, all in groups {
-      _rest.has(other) or heads_by_word.get(other) is some(kept) and stands_in_for(kept, all)
-    }
+// Once the spots are thinned out, each stretch that was said rules out only a few pairs. But one
+// long scrap could rule out millions, so a head passes over its own scrap's tails all at once.
+fn try_pairs(cart: Cart, heads: [Spot], tails: [Spot]) -> Line? {
+  claim if result is some(line) { is_made_of(cart, heads, tails, line) }
+  claim if result is none { none_join(cart, heads, tails) }
 
-    invariant every other, _ in heads_by_word { groups.has(other) }
+  for scrap, its_tails in tails.group_by(tail => tail.scrap) {
+    for head in heads {
+      if head.scrap == scrap { continue }
 
-    heads_by_word[word] = stand_ins(heads)
-  }
-
-  prove every word, all in groups {
-    every head in all { spots.has(head) and head.words[2].key == word }
-  }
-
-  for at, tail in spots {
-    invariant every earlier in spots[..at], head in spots { not can_join(head, earlier) }
-
-    heads = heads_by_word.get(tail.words[0].key) else continue
-    if heads.first_where(head => can_share_line(head, tail)) is some(head) {
-      spec all = groups.get(tail.words[0].key) else []
-      prove stands_in_for(heads, all)
-      prove spots.has(head) and can_join(head, tail)
-      return Line { head: head.piece(), tail: tail.piece() }
+      if its_tails.first_where(tail => can_join(cart, head, tail)) is some(tail) {
+        return Line { head: head.piece(), tail: tail.piece() }
+      }
     }
   }
 
@@ -97,32 +87,51 @@ fn unsaid_spots(cart: Cart, scraps: [Size]) -> List<Spot> {
   spots
 }
 
-fn can_share_line(head: Spot, tail: Spot) -> Bool {
-  head.scrap != tail.scrap and head.stretch() != tail.stretch()
+fn can_join(cart: Cart, head: Spot, tail: Spot) -> Bool {
+  across = stretch_across(head.words, tail.words)
+  head.words[2].key == tail.words[0].key
+    and head.scrap != tail.scrap
+    and head.stretch() != tail.stretch()
+    and across != head.stretch()
+    and across != tail.stretch()
+    and not cart.has_said(across)
 }
 
-// Returns at most five of the heads, one of which suits any tail that some head does. Trying every
-// head with every tail would take hours on one long scrap, or on many copies of a short one.
-//
-// A tail that can't have the first head shares either its scrap or its stretch. So keep a head that
-// differs from the first in that way, and a spare in case the tail matches that one the other way.
-fn stand_ins(heads: [Spot]) -> List<Spot> {
-  claim stands_in_for(result, heads)
+// Of the heads or the tails on one shared word, keeps a few for each middle word, since that's what
+// they bring to the stretch across the join. Trying every head with every tail would take hours on
+// many copies of a short scrap.
+fn thin_out(spots: [Spot]) -> List<Spot> {
+  claim stands_in_for(result, spots)
 
-  first = heads.first() else return []
+  var kept = List<Spot>()
+  for _, alike in spots.group_by(spot => spot.words[1].key) { kept.append(stand_ins(alike)) }
+
+  kept
+}
+
+// Returns at most five of the spots, one of which suits any partner that some spot does.
+//
+// A partner that can't have the first spot rules out either its scrap or its stretch. So keep a
+// spot that differs from the first in that way, and a spare in case that one is ruled out the other
+// way.
+fn stand_ins(take spots: List<Spot>) -> List<Spot> {
+  proved require every spot in spots, other in spots { spot.words[1].key == other.words[1].key }
+  claim stands_in_for(result, spots)
+
+  first = spots.first() else return []
   var kept: List<Spot> = [first]
-  if heads.first_where(head => head.scrap != first.scrap) is some(other) {
+  if spots.first_where(spot => spot.scrap != first.scrap) is some(other) {
     kept.push(other)
     spare =
-      heads.first_where(head => head.scrap != first.scrap and head.stretch() != other.stretch())
-    if spare is some(head) { kept.push(head) }
+      spots.first_where(spot => spot.scrap != first.scrap and spot.stretch() != other.stretch())
+    if spare is some(spot) { kept.push(spot) }
   }
 
-  if heads.first_where(head => head.stretch() != first.stretch()) is some(other) {
+  if spots.first_where(spot => spot.stretch() != first.stretch()) is some(other) {
     kept.push(other)
     spare =
-      heads.first_where(head => head.stretch() != first.stretch() and head.scrap != other.scrap)
-    if spare is some(head) { kept.push(head) }
+      spots.first_where(spot => spot.stretch() != first.stretch() and spot.scrap != other.scrap)
+    if spare is some(spot) { kept.push(spot) }
   }
 
   kept
@@ -134,8 +143,14 @@ spec fn is_possible(cart: Cart, scraps: [Size], line: Line) -> Bool {
   cart.allows(line) and scraps.has(line.head.scrap) and scraps.has(line.tail.scrap)
 }
 
-spec fn can_join(head: Spot, tail: Spot) -> Bool {
-  head.words[2].key == tail.words[0].key and can_share_line(head, tail)
+spec fn is_made_of(cart: Cart, heads: [Spot], tails: [Spot], line: Line) -> Bool {
+  any head in heads, tail in tails {
+    can_join(cart, head, tail) and line.head == head.piece() and line.tail == tail.piece()
+  }
+}
+
+spec fn none_join(cart: Cart, heads: [Spot], tails: [Spot]) -> Bool {
+  every head in heads, tail in tails { not can_join(cart, head, tail) }
 }
 
 // Three words start there, and they haven't been said.
@@ -145,12 +160,18 @@ spec fn is_free(cart: Cart, scrap: Int, start: Int) -> Bool {
     and not cart.has_said(stretch_at(cart.scraps[scrap].passage.words, start))
 }
 
-// The kept heads are some of the heads, and one of them suits any tail that some head does.
-spec fn stands_in_for(kept: [Spot], heads: [Spot]) -> Bool {
-  opaque
-  every head in kept { heads.has(head) } and every head in heads, tail: Spot {
-    if can_share_line(head, tail) {
-      any other in kept { can_share_line(other, tail) }
+// The kept spots are some of the spots. Whichever scrap and stretch are ruled out, each middle word
+// that's left among the spots is left among the kept ones.
+spec fn stands_in_for(kept: [Spot], spots: [Spot]) -> Bool {
+  every spot in kept { spots.has(spot) } and every spot in spots, scrap: Size, stretch: Stretch {
+    if spot.avoids(scrap, stretch) {
+      any other in kept {
+        other.words[1].key == spot.words[1].key and other.avoids(scrap, stretch)
+      }
     }
   }
+}
+
+spec fn Spot.avoids(self, scrap: Size, stretch: Stretch) -> Bool {
+  @scrap != scrap and @stretch() != stretch
 }
