@@ -1,6 +1,6 @@
 // The sweeper's ear: finds the lines that some scraps could make, and ranks them by how they sound.
 // It only proposes. The cart decides whether a line may be said.
-import ./cart { Cart, Line, Piece, shortest_piece, stretch_at }
+import ./cart { Cart, Line, Piece, shortest_piece, stretch_across, stretch_at }
 import ./english
 import ./grammar { Part, Pause, Place }
 import ./subject { Subject, Touch }
@@ -19,12 +19,20 @@ pub const good_score = 14
 // A possible head or tail, and the surroundings of the word that it would be joined on.
 data Half { scrap: Size, start: Size, end: Size, score: Int, touch: Touch, joint: Joint }
 data Joint { place: Place, before: Part?, after: Part? }
-data Halves { heads: List<Half> = [], tails: List<Half> = [] }
+data Halves { heads: Shortlist = Shortlist {}, tails: Shortlist = Shortlist {} }
+
+// The best halves may all meet in three words that he has said. So he keeps spares from among the
+// rest, each with a different word beside the shared one.
+data Shortlist { best: List<Half> = [], spares: List<Half> = [] }
 
 pub type Proposal { head: Half, tail: Half, pub readonly score: Int }
 
 pub fn Proposal.line(self, cart: Cart) -> Line {
   Line { head: @head.piece(cart), tail: @tail.piece(cart) }
+}
+
+fn Proposal.is_join_said(self, cart: Cart) -> Bool {
+  cart.has_said(stretch_across(@head.words(cart), @tail.words(cart)))
 }
 
 fn Half.words(self, cart: Cart) -> [Word] { cart.scraps[@scrap].passage.words[@start..@end] }
@@ -40,8 +48,13 @@ pub fn propose(cart: Cart, scraps: [Size], subject: Subject, poem: [Line]) -> Li
     reading = Reading.of(cart, scrap, subject)
     for at, word in cart.scraps[scrap].passage.words {
       edit halves = by_word.get_or_insert(word.key, Halves {})
-      if reading.best_head(at) is some(head) { shortlist(edit halves.heads, head) }
-      if reading.best_tail(at) is some(tail) { shortlist(edit halves.tails, tail) }
+      if reading.best_head(at) is some(head) {
+        halves.heads.offer(head, half => half.words(cart).last_items(2)[0].key)
+      }
+
+      if reading.best_tail(at) is some(tail) {
+        halves.tails.offer(tail, half => half.words(cart)[1].key)
+      }
     }
   }
 
@@ -51,21 +64,38 @@ pub fn propose(cart: Cart, scraps: [Size], subject: Subject, poem: [Line]) -> Li
   proposals.sorted_by(proposal => -proposal.score)
 }
 
-// Keeps the best few, with no more than one from each scrap.
-fn shortlist(edit halves: List<Half>, half: Half) {
-  if halves.find_where(other => other.scrap == half.scrap) is some(rival) {
-    if halves[rival].score >= half.score { return }
-    _ = halves.remove(rival)
-  }
+fn Shortlist.offer(edit self, half: Half, word_beside: fn(Half) -> Str) {
+  dropped = keep_best(edit @best, half, other => other.scrap == half.scrap) else return
+  _ = keep_best(edit @spares, dropped, other => word_beside(other) == word_beside(dropped))
+}
 
-  halves.insert(halves.partition_point(other => other.score >= half.score), half)
-  halves.truncate(halves_per_word)
+// Keeps the best few, with no two that are rivals. Returns the half that lost its place, or got
+// none.
+fn keep_best(edit halves: List<Half>, half: Half, is_rival: fn(Half) -> Bool) -> Half? {
+  place = halves.partition_point(other => other.score >= half.score)
+  if place == halves_per_word or halves[..place].any(is_rival) { return half }
+
+  dropped = halves.find_where(is_rival).map(rival => halves.remove(rival))
+  halves.insert(place, half)
+  if halves.size > halves_per_word { halves.pop() } else { dropped }
 }
 
 fn best_pairs(cart: Cart, halves: Halves, poem: [Line]) -> List<Proposal> {
+  (heads, tails) = (halves.heads, halves.tails)
+  var pairs = ranked_pairs(cart, heads.best, tails.best, poem)
+  if pairs.first_items(proposals_per_word).any(pair => pair.is_join_said(cart)) {
+    pairs = ranked_pairs(cart, heads.best + heads.spares, tails.best + tails.spares, poem)
+    pairs.retain(pair => not pair.is_join_said(cart))
+  }
+
+  pairs.truncate(proposals_per_word)
+  pairs
+}
+
+fn ranked_pairs(cart: Cart, heads: [Half], tails: [Half], poem: [Line]) -> List<Proposal> {
   var pairs = List<Proposal>()
-  for head in halves.heads {
-    for tail in halves.tails {
+  for head in heads {
+    for tail in tails {
       if head.scrap == tail.scrap { continue }
 
       score = head.score
@@ -78,7 +108,6 @@ fn best_pairs(cart: Cart, halves: Halves, poem: [Line]) -> List<Proposal> {
   }
 
   pairs.sort_by(pair => -pair.score)
-  pairs.truncate(proposals_per_word)
   pairs
 }
 

@@ -86,3 +86,20 @@ test "a word with hyphens is one word of a piece's three" {
   var cart = cart_of(["rain-soaked coat", "coat for rain"])
   expect tell(edit cart, "rain") == :nothing_joins
 }
+
+test "a poem goes on with another join when all the best pieces would meet as an earlier line's did" {
+  var writings = List<Text>()
+  for number in 0..30 {
+    writings.push("My {number}th good coffee.")
+    writings.push("Coffee for {number} people.")
+  }
+
+  // It sounds no better than the thirty that came before it.
+  (other, join) =
+    each(("Coffee at noon.", "good coffee at"), ("Some strong black coffee.", "black coffee for"))
+
+  writings.push(other)
+  var cart = cart_of(writings.map(writing => writing[..]))
+  expect tell(edit cart, "coffee") == :poem
+  expect cart.lines.any(line => text.quote(line.words()).contains(join))
+}
