@@ -72,8 +72,10 @@ fn Shortlist.offer(edit self, half: Half, word_beside: fn(Half) -> Str) {
 // Keeps the best few, with no two that are rivals. Returns the half that lost its place, or got
 // none.
 fn keep_best(edit halves: List<Half>, half: Half, is_rival: fn(Half) -> Bool) -> Half? {
+  if halves.get(halves_per_word - 1) is some(worst) and worst.score >= half.score { return half }
+
   place = halves.partition_point(other => other.score >= half.score)
-  if place == halves_per_word or halves[..place].any(is_rival) { return half }
+  if halves[..place].any(is_rival) { return half }
 
   dropped = halves.find_where(is_rival).map(rival => halves.remove(rival))
   halves.insert(place, half)

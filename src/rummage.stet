@@ -36,10 +36,17 @@ fn join_any(cart: Cart, spots: [Spot]) -> Line? {
   tails_by_word = spots.group_by(spot => spot.words[0].key)
   for word, heads in spots.group_by(spot => spot.words[2].key) {
     tails = tails_by_word.get(word) else continue
+    if is_one_scrap(heads, tails) { continue }  // This only saves thinning them out.
+
     if try_pairs(cart, thin_out(heads), thin_out(tails)) is some(line) { return line }
   }
 
   none
+}
+
+fn is_one_scrap(heads: [Spot], tails: [Spot]) -> Bool {
+  scrap = heads[0].scrap
+  heads.all(head => head.scrap == scrap) and tails.all(tail => tail.scrap == scrap)
 }
 
 // Once the spots are thinned out, each stretch that was said rules out only a few pairs. But one
