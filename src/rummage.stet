@@ -34,11 +34,33 @@ fn join_any(cart: Cart, spots: [Spot]) -> Line? {
   claim if result is none { none_join(cart, spots, spots) }
 
   tails_by_word = spots.group_by(spot => spot.words[0].key)
-  for word, heads in spots.group_by(spot => spot.words[2].key) {
+  heads_by_word = spots.group_by(spot => spot.words[2].key)
+  for word, heads in heads_by_word {
+    invariant every done, its_heads in heads_by_word {
+      if not _rest.has(done) and tails_by_word.get(done) is some(its_tails) {
+        none_join(cart, its_heads, its_tails)
+      }
+    }
+
     tails = tails_by_word.get(word) else continue
     if is_one_scrap(heads, tails) { continue }  // This only saves thinning them out.
 
-    if try_pairs(cart, thin_out(heads), thin_out(tails)) is some(line) { return line }
+    prove every head in heads { spots.has(head) and head.words[2].key == word }
+    prove every tail in tails { spots.has(tail) and tail.words[0].key == word }
+    (kept_heads, kept_tails) = (thin_out(heads), thin_out(tails))
+    if try_pairs(cart, kept_heads, kept_tails) is some(line) {
+      prove every head in kept_heads { spots.has(head) }
+      prove every tail in kept_tails { spots.has(tail) }
+      return line
+    }
+
+    proof no_head_is_missed(cart, word, kept_heads, heads, kept_tails)
+    proof no_tail_is_missed(cart, word, heads, kept_tails, tails)
+  }
+
+  prove every head in spots, tail in spots { not can_join(cart, head, tail) } by {
+    prove heads_by_word.get(head.words[2].key) is some(heads) and heads.has(head)
+    prove tails_by_word.get(tail.words[0].key) is some(tails) and tails.has(tail)
   }
 
   none
@@ -55,14 +77,26 @@ fn try_pairs(cart: Cart, heads: [Spot], tails: [Spot]) -> Line? {
   claim if result is some(line) { is_made_of(cart, heads, tails, line) }
   claim if result is none { none_join(cart, heads, tails) }
 
-  for scrap, its_tails in tails.group_by(tail => tail.scrap) {
-    for head in heads {
+  tails_by_scrap = tails.group_by(tail => tail.scrap)
+  for scrap, its_tails in tails_by_scrap {
+    invariant every done, tried in tails_by_scrap {
+      _rest.has(done) or none_join(cart, heads, tried)
+    }
+
+    prove every tail in its_tails { tails.has(tail) and tail.scrap == scrap }
+    for at, head in heads {
+      invariant none_join(cart, heads[..at], its_tails)
+
       if head.scrap == scrap { continue }
 
       if its_tails.first_where(tail => can_join(cart, head, tail)) is some(tail) {
         return Line { head: head.piece(), tail: tail.piece() }
       }
     }
+  }
+
+  prove every tail in tails {
+    tails_by_scrap.get(tail.scrap) is some(tried) and tried.has(tail)
   }
 
   none
@@ -111,7 +145,24 @@ fn thin_out(spots: [Spot]) -> List<Spot> {
   claim stands_in_for(result, spots)
 
   var kept = List<Spot>()
-  for _, alike in spots.group_by(spot => spot.words[1].key) { kept.append(stand_ins(alike)) }
+  by_middle = spots.group_by(spot => spot.words[1].key)
+  for _, alike in by_middle {
+    invariant every spot in kept { spots.has(spot) }
+    invariant every middle, group in by_middle { _rest.has(middle) or covers(kept, group) }
+
+    chosen = stand_ins(alike)
+    prove every _, group in by_middle {
+      if covers(kept, group) or covers(chosen, group) { covers(kept + chosen, group) }
+    } by {
+      more_still_cover(kept, chosen, group)
+    }
+
+    kept.append(chosen)
+  }
+
+  prove every spot in spots {
+    by_middle.get(spot.words[1].key) is some(group) and group.has(spot) and covers(kept, group)
+  }
 
   kept
 }
@@ -167,18 +218,64 @@ spec fn is_free(cart: Cart, scrap: Int, start: Int) -> Bool {
     and not cart.has_said(stretch_at(cart.scraps[scrap].passage.words, start))
 }
 
-// The kept spots are some of the spots. Whichever scrap and stretch are ruled out, each middle word
-// that's left among the spots is left among the kept ones.
 spec fn stands_in_for(kept: [Spot], spots: [Spot]) -> Bool {
-  every spot in kept { spots.has(spot) } and every spot in spots, scrap: Size, stretch: Stretch {
-    if spot.avoids(scrap, stretch) {
-      any other in kept {
-        other.words[1].key == spot.words[1].key and other.avoids(scrap, stretch)
-      }
-    }
+  every spot in kept { spots.has(spot) } and covers(kept, spots)
+}
+
+// Whichever scrap and stretch are ruled out, each middle word that's left among the spots is left
+// among the kept ones.
+spec fn covers(kept: [Spot], spots: [Spot]) -> Bool {
+  opaque
+  every spot in spots, scrap: Size, stretch: Stretch {
+    if spot.avoids(scrap, stretch) { has_stand_in(kept, spot, scrap, stretch) }
+  }
+}
+
+spec fn has_stand_in(kept: [Spot], spot: Spot, scrap: Size, stretch: Stretch) -> Bool {
+  opaque
+  any other in kept {
+    other.words[1].key == spot.words[1].key and other.avoids(scrap, stretch)
   }
 }
 
 spec fn Spot.avoids(self, scrap: Size, stretch: Stretch) -> Bool {
   @scrap != scrap and @stretch() != stretch
+}
+
+// A partner rules out only one stretch. A head or a tail can equal the stretch across the join only
+// if that's one word three times, and then it can't equal its partner.
+spec fn ruled_out(partner: Spot, across: Stretch) -> Stretch {
+  if across.first == across.second == across.third { across } else { partner.stretch() }
+}
+
+proof fn more_still_cover(kept: [Spot], more: [Spot], spots: [Spot]) {
+  claim if covers(kept, spots) or covers(more, spots) { covers(kept + more, spots) }
+}
+
+proof fn no_head_is_missed(cart: Cart, word: Str, kept: [Spot], heads: [Spot], tails: [Spot]) {
+  require every head in heads { head.words[2].key == word }
+  require stands_in_for(kept, heads), none_join(cart, kept, tails)
+  claim none_join(cart, heads, tails)
+
+  prove every head in heads, tail in tails { not can_join(cart, head, tail) } by {
+    if can_join(cart, head, tail) {
+      spec stretch = ruled_out(tail, stretch_across(head.words, tail.words))
+      prove head.avoids(tail.scrap, stretch)
+      prove has_stand_in(kept, head, tail.scrap, stretch)
+    }
+  }
+}
+
+proof fn no_tail_is_missed(cart: Cart, word: Str, heads: [Spot], kept: [Spot], tails: [Spot]) {
+  require every tail in tails { tail.words[0].key == word }
+  require stands_in_for(kept, tails), none_join(cart, heads, kept)
+  claim none_join(cart, heads, tails)
+
+  prove every head in heads, tail in tails { not can_join(cart, head, tail) } by {
+    if can_join(cart, head, tail) {
+      spec stretch = ruled_out(head, stretch_across(head.words, tail.words))
+      prove tail.avoids(head.scrap, stretch)
+      prove has_stand_in(kept, tail, head.scrap, stretch)
+    }
+  }
 }

@@ -30,6 +30,12 @@ pub fn Subject.of(told: Passage) -> Subject {
     any said in told.words { has_stem(said.key, stem) }
   }
 
+  prove every said in told.words, stem: Text {
+    if has_stem(said.key, stem) { named.has(stem) }
+  } by {
+    prove stems_of(said.key).has(stem)
+  }
+
   var related = Set<Text>()
   for at, topic in topics {
     invariant every stem: Text {
@@ -97,6 +103,7 @@ spec fn are_linked(key: Str, other_key: Str) -> Bool {
 
 // It's the stem of the word, or of a part with three letters or more, and that isn't a small word.
 spec fn has_stem(key: Str, stem: Str) -> Bool {
+  opaque
   (english.is_telling(key) and english.stem(key) == stem)
     or (key.has('-') and any part in key.split('-').list() {
       english.is_telling(part) and letters_in(part) >= 3 and english.stem(part) == stem
