@@ -199,6 +199,31 @@ proof fn count_unused(lines: [Line], scraps: Int) {
   }
 }
 
+// If you hear the same three words in a row at two places in a night, they're the same place.
+pub proof fn Cart.never_repeats_a_phrase(
+  self,
+  line: Size,
+  at: Size,
+  other_line: Size,
+  other_at: Size,
+) {
+  require line < @lines.size, other_line < @lines.size
+
+  spec (words, other_words) = (@lines[line].words(), @lines[other_line].words())
+  claim if at + 3 <= words.size
+      and other_at + 3 <= other_words.size
+      and words[at].key == other_words[other_at].key
+      and words[at + 1].key == other_words[other_at + 1].key
+      and words[at + 2].key == other_words[other_at + 2].key {
+    line == other_line and at == other_at
+  }
+
+  if at + 3 <= words.size and other_at + 3 <= other_words.size {
+    prove stretches_in(@lines[line])[at] == stretch_at(words, at)
+    prove stretches_in(@lines[other_line])[other_at] == stretch_at(other_words, other_at)
+  }
+}
+
 // He never says the same words in two lines of a night, wherever their joins fall.
 pub proof fn Cart.never_repeats_a_line(self, earlier: Size, later: Size) {
   require earlier < later < @lines.size
