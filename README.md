@@ -38,13 +38,18 @@ what you give him. `--seed N` repeats a night. Nothing is saved. The litter, and
 irregular forms that he knows, are in words/, and are built into the program. He answers at once from
 an ordinary cart, and in some seconds from one of a million words.
 
+A word with hyphens also touches on what its parts do, so "rain-soaked" gets a poem about rain. A
+part that's a small word, or has fewer than three letters, counts for nothing. Only hyphens make
+parts, so the mistyped "bus.It" and a clause of Chinese have none. He doesn't tell a word's meanings
+apart, so "I had to leave" can get a line about a garden, through "leaves".
+
 ## What's proved
 Every line is checked before it's said. It's proved that the check passes just the lines that keep
 these rules, and that they hold for all the lines of a night:
 - Every piece is an unbroken run of at least three words from a scrap that he gathered.
 - Every line joins two different scraps, on a word that both contain.
-- No scrap is used twice, and no three words in a row are cut twice, even from different scraps. So
-  no two lines have the same words.
+- No scrap is used twice. No three words in a row are said twice, in one line or in two, whether
+  they lie inside a piece or across a join. So no two lines have the same words.
 
 Of his answer to whatever you tell him, it's proved that:
 - He gives a poem just when the rules allow a line from two scraps that touch on what you said. It
@@ -52,7 +57,8 @@ Of his answer to whatever you tell him, it's proved that:
 - Otherwise he uses nothing up, and gives the true reason: that no scrap in the cart touches on it,
   or that those which do won't join.
 - A scrap touches on it just when one of its words has the same stem as one of yours, or shares a
-  topic with it, and neither is a small word.
+  topic with it, and neither is a small word. On both sides, each part of three letters or more
+  between a word's hyphens counts here as a word too.
 - Each line that he prints is its first piece and then its second, with the shared word once.
 - Your sentences fall into the cart unused, and each of your words is in just one of them.
 - The counts after it, of scraps used, picked up and left, are right.
@@ -70,7 +76,8 @@ to be printed.
 
 ## What's only tested
 - What the proofs take as given: tidying spaces and control characters, where a word or a sentence
-  ends, which spellings are the same word, and the stems, small words and topics.
+  ends (and so that a hyphen doesn't end one), which spellings are the same word, counting a part's
+  letters, and the stems, small words and topics.
 - Which line he picks, how it sounds, that a piece has at most nine words, and how many lines follow
   the first.
 - Understanding commands, such as the number after `/unpick`, and cutting a paste into scraps.
@@ -80,5 +87,5 @@ to be printed.
 - The generated litter, reading and printing at the terminal, and speed on a large paste.
 
 Generated nights are checked against the rules from nothing but what's typed and printed. They have
-punctuation, capitals, word forms, topics, pastes of several lines, `/sweep`, `/cart` and the litter,
-and each answer is set beside a search of every pair of three-word pieces.
+punctuation, capitals, hyphens, word forms, topics, pastes of several lines, `/sweep`, `/cart` and the
+litter, and each answer is set beside a search of every pair of three-word pieces.
