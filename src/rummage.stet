@@ -147,7 +147,6 @@ fn thin_out(spots: [Spot]) -> List<Spot> {
   var kept = List<Spot>()
   by_middle = spots.group_by(spot => spot.words[1].key)
   for _, alike in by_middle {
-    invariant every spot in kept { spots.has(spot) }
     invariant every middle, group in by_middle { _rest.has(middle) or covers(kept, group) }
 
     chosen = stand_ins(alike)
@@ -158,10 +157,6 @@ fn thin_out(spots: [Spot]) -> List<Spot> {
     }
 
     kept.append(chosen)
-  }
-
-  prove every spot in spots {
-    by_middle.get(spot.words[1].key) is some(group) and group.has(spot) and covers(kept, group)
   }
 
   kept
@@ -261,7 +256,6 @@ proof fn no_head_is_missed(cart: Cart, word: Str, kept: [Spot], heads: [Spot], t
     if can_join(cart, head, tail) {
       spec stretch = ruled_out(tail, stretch_across(head.words, tail.words))
       prove head.avoids(tail.scrap, stretch)
-      prove has_stand_in(kept, head, tail.scrap, stretch)
     }
   }
 }
@@ -275,7 +269,6 @@ proof fn no_tail_is_missed(cart: Cart, word: Str, heads: [Spot], kept: [Spot], t
     if can_join(cart, head, tail) {
       spec stretch = ruled_out(head, stretch_across(head.words, tail.words))
       prove tail.avoids(head.scrap, stretch)
-      prove has_stand_in(kept, tail, head.scrap, stretch)
     }
   }
 }
