@@ -7,16 +7,24 @@ None.
 1. He never makes words up: every piece is an unbroken run of words from a real scrap.
 2. Every line turns from one scrap into another, on a word that both contain. A line break isn't a
    join: each line has one join, and the next starts afresh.
-3. I never hear the same stretch twice in a night, in one line or in two. A stretch is any three
-   words in a row of a line as it's said, with the shared word once, so it may lie inside a piece or
-   across the join. Capitals, punctuation and which scrap it came from make no difference. It never
-   runs from one line into the next.
-4. A scrap leaves the cart, whole, when it's used, and only then. My own sentences fall in.
+3. On one cart I never hear the same stretch twice, in one line or in two, however the nights ended.
+   A stretch is any three words in a row of a line as it's said, with the shared word once, so it may
+   lie inside a piece or across the join. Capitals, punctuation and which scrap it came from make no
+   difference. It never runs from one line into the next.
+4. A scrap leaves the cart, whole, when it's used, and only then. It stays used on every later night,
+   however the nights ended. My own sentences fall in.
 5. Every scrap in a poem touches on what I said. When none remains he says so, and he never says so
    while one does. He says that nothing will join up only when these rules allow no line.
-6. Any line of the night can be unpicked, and shows the scraps that it really came from.
+6. Any line can be unpicked, and shows the scraps that it really came from. Every line that I've seen
+   is there on every later night of its cart, and unpicks the same way.
 7. He never cuts a word at its hyphen, or turns on a part of one. It's one word in joins, in
    stretches, in a piece's length and in `/unpick`.
+8. With `--cart`, whatever he has printed is already kept, even if he's killed straight afterward, and
+   the cart always opens again. Only an unfinished paste may be lost. If he can't save, he prints no
+   answer, gives the reason on standard error, and exits with 1.
+9. He never overwrites a file that he can't read as a cart. When he refuses to start, he prints only a
+   message on standard error that names the file, and exits with 1. The cart's file is neither changed
+   nor made, and no night is counted.
 
 ## Other rules
 - A scrap touches on what you said if it has a form of one of your words, or a word from the same
@@ -41,8 +49,22 @@ None.
   or inside a quotation. The period of "Dr.", "St." or "e.g." never ends one, and that of "a.m.",
   "p.m." or "etc." does only before a capital.
 - Where a scrap has square brackets of its own, `/unpick` puts a longer run of them around the piece.
-- Lines and scraps are numbered through the whole night.
+- Lines and scraps are numbered through the cart's whole life.
 - A line that starts with `/` is a command, and never falls into the cart. During a paste it's text,
   unless it's `/done` or `/quit`.
 - Control characters and bytes that aren't UTF-8 are shown as U+FFFD.
-- A generated sentence or item comes up again only after all the others of its kind have.
+- A generated sentence or item comes up again only after all the others of its kind have that night.
+  Each night starts afresh, so the same `--seed` brings the same litter again.
+- A night counts once he has saved it, just before the greeting, even if nothing is said.
+- `/poems` heads each poem with its night and all that I typed for it, tidied as scraps are. An answer
+  that had no poem isn't listed. A night that's not a number from 1 to tonight's is no such night.
+- Tipped files fall in after the night's litter, in order. They're cut up as a paste is, but every line
+  is text, even `/done` or `/quit`. Their scraps are "a page of" the file's name, without its folders.
+- A tipped paragraph is skipped if any tipped scrap, used or not, has the same words in the same order,
+  as joins compare them. That includes one from earlier in the same file, but no other kind of scrap.
+- A cart's file is damaged if any of it has been changed or cut off, or something has been added to it.
+  What a save that was interrupted left at its end isn't damage, and is dropped.
+- An empty file that becomes a cart is made private, as a missing one is. After that he leaves its
+  permissions alone.
+- If the cart's file is moved, removed or replaced during a night, he can't save.
+- If he's stopped between saving a poem and printing it, it counts as said, and `/poems` shows it.
