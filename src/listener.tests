@@ -48,6 +48,7 @@ pub type Listener {
   scraps: List<Scrap> = [],
   used: Set<Int> = Set(),
   stretches: Set<List<Text>> = Set(),
+  poems: List<List<Text>> = [],                  // each with its heading
   pub readonly unpicked: List<List<Text>> = [],  // what /unpick first printed for each line
 }
 
@@ -128,13 +129,22 @@ pub fn Listener.say(edit self, sentences: [Text]) {
   }
 
   for line in poem { @check_line(line, relevant) }
+  if not poem.is_empty() { @poems.push(["Night 1: {sentences.join(" ")}"] + poem) }
+
   for sentence in sentences { @note("something you said", sentence) }
 
   tally = "({2 * poem.size} used, {sentences.size} of yours picked up, {@remaining()} in the cart)"
   expect reply == [""] + answer + [tally, ""]
 }
 
+fn listing(poems: [List<Text>]) -> List<Text> {
+  if poems.is_empty() { return ["", "He has no poems to show.", ""] }
+
+  poems.flat_map(poem => [""] + poem) + [""]
+}
+
 pub fn Listener.say_good_night(edit self) {
+  expect @night.hear("/poems") == listing(@poems)
   @look_in_cart()
   if @unpicked.last() is some(latest) { expect @night.hear("/unpick") == latest }
 

@@ -1,6 +1,7 @@
 // One night's conversation. It takes a line that was typed, and returns the lines to print.
 import unicode
 import ./cart { Cart, has_fallen_in }
+import ./memory { Poem }
 import ./poet
 import ./show
 import ./street { Street }
@@ -9,6 +10,7 @@ import ./text { Passage }
 
 const help: List<Text> = [
   "/unpick N    show where line N came from, or the last line if there's no N",
+  "/poems N     show the poems of night N, or all of them if there's no N",
   "/paste TEXT  give him a scrap",
   "/paste       give him several, with a blank line between them and /done after the last",
   "/sweep       have him gather {scraps_per_sweep} more from the street",
@@ -24,6 +26,8 @@ const nothing_joins = "\"I've a little on that,\" he says, \"but nothing that wi
 pub type Night {
   cart: Cart,
   street: Street,
+  number: Size = 1,
+  poems: List<Poem> = [],
   pasting: List<Text>? = none,  // the lines since /paste, until /done
   pub readonly is_over: Bool = false,
 }
@@ -90,6 +94,8 @@ fn Night.obey(edit self, command: [Str]) -> List<Text> {
   match command {
     ["/unpick"] => @unpick(@cart.lines.size)
     ["/unpick", number] => @unpick(number.to_int())
+    ["/poems"] => @show_poems(@poems)
+    ["/poems", number] => @show_night(number.to_int())
     ["/paste"] => {
       @pasting = []
       ["He holds out the shovel. Leave a blank line between scraps, and end with /done."]
@@ -119,6 +125,15 @@ fn Night.talk(edit self, told: Passage) -> List<Text> {
     :nothing_joins => [nothing_joins]
   }
 
+  if said > 0 {
+    @poems.push(Poem {
+      night: @number,
+      told: told.writing(),
+      start: first_line,
+      end: @cart.lines.size,
+    })
+  }
+
   used = 2 * said
   sentences = told.sentences()
   @cart.gather_all(:yours, sentences)
@@ -137,6 +152,20 @@ fn Night.unpick(self, number: Int?) -> List<Text> {
   if number is some(chosen) and 1 <= chosen <= said { return show.unpicked(@cart, chosen - 1) }
 
   ["There's no such line. They go from 1 to {said}."]
+}
+
+fn Night.show_night(self, number: Int?) -> List<Text> {
+  if number is some(chosen) and 1 <= chosen <= @number {
+    return @show_poems(@poems.filter(poem => poem.night == chosen))
+  }
+
+  ["There's no such night. They go from 1 to {@number}."]
+}
+
+fn Night.show_poems(self, poems: [Poem]) -> List<Text> {
+  if poems.is_empty() { return ["He has no poems to show."] }
+
+  poems.map(poem => show.poem(@cart, poem)).join([""])
 }
 
 fn Night.finish_pasting(edit self) -> List<Text> {

@@ -136,7 +136,7 @@ test "he understands every command that /help lists" {
     .lines()
     .filter(line => line.starts_with("/"))
     .map(line => Text(line.cut_text("  ").0))
-  expect commands.size == 6
+  expect commands.size == 7
   for command in commands {
     var fresh = Night(1, 0)
     expect not fresh.reply(command).contains("doesn't follow")
@@ -242,4 +242,27 @@ test "a word with hyphens is one word of a stretch" {
     == one_line(1, "my rain-soaked coat for rain", left: 1)
   expect night.reply_from(["my rain soaked coat", "coat in drizzle"], "Rain.")
     == one_line(2, "my rain soaked coat in drizzle", left: 2)
+}
+
+test "/poems shows each poem under all that you typed for it, and no answer that had none" {
+  var night = Night(1, 0)
+  expect night.reply("/poems") == "He has no poems to show."
+  expect night.reply("/poems 1") == "He has no poems to show."
+
+  _ = night.reply_from(["the good coffee", "coffee for once"], "  Tired.   More\tcoffee!")
+  _ = night.reply("Zithers.")
+  _ = night.reply_from(["in the rain", "rain at noon"], "(Rain\u{1b}!) ")
+  expect night.reply(each("/poems", "/poems 1")) == """
+    Night 1: Tired. More coffee!
+       1  the good coffee for once
+
+    Night 1: (Rain\u{fffd}!)
+       2  in the rain at noon
+    """
+}
+
+test "there's no night before the first or after tonight" {
+  var night = Night(1, 0)
+  number = each("0", "2", "-1", "last", "99999999999999999999")
+  expect night.reply("/poems {number}") == "There's no such night. They go from 1 to 1."
 }

@@ -1,5 +1,6 @@
 // Puts lines and scraps into words for the terminal.
 import ./cart { Cart, Line, Piece, Scrap, is_unused }
+import ./memory { Poem }
 import ./text { Passage }
 
 // How many words of a long scrap are shown on each side of a piece.
@@ -26,6 +27,13 @@ pub fn line(cart: Cart, at: Size) -> Text {
 
 pub spec fn numbered(at: Int, said: Line) -> [u8] {
   signed_decimal(at + 1).pad_start(4, ' ') + "  " + said.spoken()
+}
+
+pub fn poem(cart: Cart, said: Poem) -> List<Text> {
+  require said.start <= said.end <= cart.lines.size
+
+  ["Night {said.night}: {said.told}"]
+    + List<Text>.filled_by(said.end - said.start, at => line(cart, said.start + at))
 }
 
 pub fn unpicked(cart: Cart, at: Size) -> List<Text> {

@@ -203,6 +203,9 @@ fn part_gap(gap: Str) -> (Str, Str) {
   (gap[..space + 1], gap[space + 1..])
 }
 
+// Returns all of the passage on one line.
+pub fn Passage.writing(self) -> Text { @opening.replace("\n", " ") + write(@words, " ") }
+
 // Returns the words on one line, each with the punctuation after it.
 pub fn write(words: [Word], line_break: Str) -> Text {
   claim result == written(words, line_break)
