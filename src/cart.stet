@@ -2,12 +2,17 @@
 // said through `Cart.recite`, so the rules here hold however it was chosen.
 import ./text { Passage, Word }
 
-pub table Source | description: Str {
-  shopping_list  | "a shopping list"
-  flyer          | "a flyer"
-  love_note      | "a torn love note"
-  pasted         | "something you pasted in"
-  yours          | "something you said"
+pub type Source = shopping_list | flyer | love_note | pasted | yours | page(file_name: Text)
+
+pub fn Source.description(self) -> Text {
+  match self {
+    :shopping_list => "a shopping list"
+    :flyer => "a flyer"
+    :love_note => "a torn love note"
+    :pasted => "something you pasted in"
+    :yours => "something you said"
+    :page(file_name) => "a page of {file_name}"
+  }
 }
 
 pub data Scrap { source: Source, passage: Passage }

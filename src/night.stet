@@ -1,6 +1,6 @@
 // One night's conversation. It takes a line that was typed, and returns the lines to print.
 import unicode
-import ./cart { Cart, has_fallen_in }
+import ./cart { Cart, Scrap, has_fallen_in }
 import ./memory { Poem }
 import ./poet
 import ./show
@@ -23,6 +23,9 @@ const scraps_per_sweep = 100
 const nothing_relevant = "\"Nothing left in the cart touches on that,\" he says."
 const nothing_joins = "\"I've a little on that,\" he says, \"but nothing that will join up.\""
 
+// A text file that's tipped into the cart.
+pub data Paper { file_name: Text, lines: List<Text> }
+
 pub type Night {
   cart: Cart,
   street: Street,
@@ -40,6 +43,21 @@ pub fn Night.new(seed: u64, scraps: Size) -> Night {
   var night = Night { cart: Cart(), street: Street(seed) }
   night.sweep(scraps)
   night
+}
+
+// Each paragraph is a scrap, as in a paste, unless its words have been tipped in before.
+pub fn Night.tip(edit self, papers: [Paper]) {
+  var tipped = Set.of(@cart.scraps.filter_map(scrap => {
+    if scrap.source is :page(_) { scrap.passage.keys() } else { none }
+  }))
+
+  for paper in papers {
+    for passage in take text.read_paragraphs(paper.lines.map(line => Text(unicode.trim(line)))) {
+      if tipped.add(passage.keys()) {
+        @cart.gather(Scrap { source: :page(paper.file_name), passage })
+      }
+    }
+  }
 }
 
 pub fn Night.greeting(self) -> List<Text> {

@@ -266,3 +266,31 @@ test "there's no night before the first or after tonight" {
   number = each("0", "2", "-1", "last", "99999999999999999999")
   expect night.reply("/poems {number}") == "There's no such night. They go from 1 to 1."
 }
+
+fn paper(file_name: Str, writing: Str) -> Paper {
+  Paper { file_name, lines: writing.lines().map(line => Text(line)) }
+}
+
+test "a tipped paragraph is skipped just when a tipped scrap has the same words in the same order" {
+  var night = Night(1, 0)
+  _ = night.reply_from(["snow by night"], "Don't go.")
+  night.tip([paper("a", "in the rain\n\nIn the\nRAIN!\n\nrain at noon\n\nsnow by night")])
+  expect night.reply("Umbrella.").starts_with("   1  in the rain at noon\n")
+
+  night.tip([
+    paper("b", "Rain, at noon\n\nthe rain in\n\nin the\n\nin therain\n\ndon't go"),
+    paper("c", "Don’t go\n\nin the rains"),
+  ])
+  expect night.reply("/cart") == """
+       1  something you pasted in: snow by night
+       2  something you said: Don't go.
+       5  a page of a: snow by night
+       6  something you said: Umbrella.
+       7  a page of b: the rain in
+       8  a page of b: in the
+       9  a page of b: in therain
+      10  a page of b: don't go
+      11  a page of c: in the rains
+    (9 in the cart)
+    """
+}

@@ -79,14 +79,14 @@ pub fn contents(cart: Cart) -> List<Text> {
 
 fn entry(at: Size, scrap: Scrap) -> Text {
   writing = on_one_line(scrap.passage.opening) + text.write(scrap.passage.words, line_break)
-  "{margin(at)}{scrap.source.description}: {writing.trim()}"
+  "{margin(at)}{scrap.source.description()}: {writing.trim()}"
 }
 
 fn origin(cart: Cart, piece: Piece) -> Text {
   spec source = cart.scraps[piece.scrap].source
-  claim result == "scrap ".bytes + signed_decimal(piece.scrap + 1) + ", " + source.description
+  claim result == "scrap ".bytes + signed_decimal(piece.scrap + 1) + ", " + source.description()
 
-  "scrap {piece.scrap + 1}, {cart.scraps[piece.scrap].source.description}"
+  "scrap {piece.scrap + 1}, {cart.scraps[piece.scrap].source.description()}"
 }
 
 // Returns the piece's scrap, with brackets around the piece.

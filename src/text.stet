@@ -203,6 +203,8 @@ fn part_gap(gap: Str) -> (Str, Str) {
   (gap[..space + 1], gap[space + 1..])
 }
 
+pub fn Passage.keys(self) -> List<Text> { @words.map(word => word.key) }
+
 // Returns all of the passage on one line.
 pub fn Passage.writing(self) -> Text { @opening.replace("\n", " ") + write(@words, " ") }
 
