@@ -1,4 +1,4 @@
-// The cart: every scrap of the night, and every line that was made of them. A line is only ever
+// The cart: every scrap of every night, and every line that was made of them. A line is only ever
 // said through `Cart.recite`, so the rules here hold however it was chosen.
 import ./text { Passage, Word }
 
@@ -62,6 +62,16 @@ pub type Cart {
 
 pub fn Cart.new() -> Cart { Cart {} }
 
+// Rebuilds a cart, checking each line as if it were new. Returns none if one breaks a rule.
+pub fn Cart.restore(take scraps: List<Scrap>, lines: [Line]) -> Cart? {
+  var cart = Cart { scraps }
+  for line in lines {
+    if not cart.recite(line) { return none }
+  }
+
+  cart
+}
+
 // Returns true if the scrap is still in the cart.
 pub fn Cart.holds(self, scrap: Size) -> Bool {
   claim result == (scrap < @scraps.size and is_unused(@lines, scrap))
@@ -96,7 +106,7 @@ pub fn Cart.gather_all(edit self, source: Source, take passages: List<Passage>) 
   for passage in take passages { @gather(Scrap { source, passage }) }
 }
 
-// Adds the line to the night's, and takes its scraps out of the cart. Returns false, and changes
+// Adds the line to the cart's, and takes its scraps out of the cart. Returns false, and changes
 // nothing, if the line would break a rule.
 pub fn Cart.recite(edit self, line: Line) -> Bool {
   claim result == keeps_the_rules(old @scraps, old @lines, line)
@@ -204,7 +214,7 @@ proof fn count_unused(lines: [Line], scraps: Int) {
   }
 }
 
-// If you hear the same three words in a row at two places in a night, they're the same place.
+// If you hear the same three words in a row at two places on a cart, they're the same place.
 pub proof fn Cart.never_repeats_a_phrase(
   self,
   line: Size,
@@ -229,7 +239,7 @@ pub proof fn Cart.never_repeats_a_phrase(
   }
 }
 
-// He never says the same words in two lines of a night, wherever their joins fall.
+// He never says the same words in two lines of a cart, wherever their joins fall.
 pub proof fn Cart.never_repeats_a_line(self, earlier: Size, later: Size) {
   require earlier < later < @lines.size
   claim @lines[earlier].words().map(word => word.key) != @lines[later].words().map(word => word.key)

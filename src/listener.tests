@@ -1,6 +1,7 @@
 // Sits beside the sweeper, and checks the rules against nothing but what's typed and printed. It
 // shares no code with him, so it has its own idea of words and of what touches on what.
 import unicode
+import ./memory { Extent }
 import ./night { Night }
 
 // The words that go together, for all that these tests tell him about. A form is listed too if
@@ -45,6 +46,7 @@ data Scrap { kind: Text, writing: Text, words: List<Text> }
 
 pub type Listener {
   night: Night,
+  nights: Int = 1,
   scraps: List<Scrap> = [],
   used: Set<Int> = Set(),
   stretches: Set<List<Text>> = Set(),
@@ -57,6 +59,17 @@ pub fn Listener.new(seed: u64 = 0, litter: Size = 0) -> Listener {
   listener.note_litter(litter)
   expect listener.night.greeting()[0].contains("with {litter} scrap")
   listener
+}
+
+// Says good night, and comes back the next. The listener forgets nothing, and nor should he.
+pub fn Listener.come_back(edit self, seed: u64 = 0, litter: Size = 0) {
+  @say_good_night()
+  past = @night.memory_since(Extent {})
+  @night = Night.after(past, seed, litter) else panic("he refused his own memory")
+  @nights += 1
+  @note_litter(litter)
+  expect @night.greeting()[0].contains("with {@remaining()} scrap")
+  expect @night.greeting()[1] == "He knows you. This is night {@nights}."
 }
 
 fn Listener.remaining(self) -> Int { @scraps.size - @used.size }
@@ -129,7 +142,9 @@ pub fn Listener.say(edit self, sentences: [Text]) {
   }
 
   for line in poem { @check_line(line, relevant) }
-  if not poem.is_empty() { @poems.push(["Night 1: {sentences.join(" ")}"] + poem) }
+  if not poem.is_empty() {
+    @poems.push(["Night {@nights}: {sentences.join(" ")}"] + poem)
+  }
 
   for sentence in sentences { @note("something you said", sentence) }
 
@@ -145,6 +160,11 @@ fn listing(poems: [List<Text>]) -> List<Text> {
 
 pub fn Listener.say_good_night(edit self) {
   expect @night.hear("/poems") == listing(@poems)
+  for night in 1..=@nights {
+    its_poems = @poems.filter(poem => poem[0].starts_with("Night {night}: "))
+    expect @night.hear("/poems {night}") == listing(its_poems)
+  }
+
   @look_in_cart()
   if @unpicked.last() is some(latest) { expect @night.hear("/unpick") == latest }
 

@@ -1,7 +1,7 @@
 // One night's conversation. It takes a line that was typed, and returns the lines to print.
 import unicode
 import ./cart { Cart, Scrap, has_fallen_in }
-import ./memory { Poem }
+import ./memory { Extent, Memory, Poem }
 import ./poet
 import ./show
 import ./street { Street }
@@ -19,6 +19,8 @@ const help: List<Text> = [
   "Type anything else to tell him about your day.",
 ]
 
+const first_litter = 300
+const later_litter = 100
 const scraps_per_sweep = 100
 const nothing_relevant = "\"Nothing left in the cart touches on that,\" he says."
 const nothing_joins = "\"I've a little on that,\" he says, \"but nothing that will join up.\""
@@ -29,8 +31,8 @@ pub data Paper { file_name: Text, lines: List<Text> }
 pub type Night {
   cart: Cart,
   street: Street,
-  number: Size = 1,
-  poems: List<Poem> = [],
+  number: Size,
+  poems: List<Poem>,
   pasting: List<Text>? = none,  // the lines since /paste, until /done
   pub readonly is_over: Bool = false,
 }
@@ -39,10 +41,34 @@ pub type Night {
     (old @cart.scraps).is_prefix_of(@cart.scraps) and (old @cart.lines).is_prefix_of(@cart.lines)
   }
 
-pub fn Night.new(seed: u64, scraps: Size) -> Night {
-  var night = Night { cart: Cart(), street: Street(seed) }
-  night.sweep(scraps)
+// Begins the first night.
+pub fn Night.new(seed: u64, litter: Size) -> Night {
+  Night.after(Memory {}, seed, litter) else panic("an empty cart breaks no rule")
+}
+
+// Begins the night after those that he remembers. Returns none if they broke his rules.
+pub fn Night.after(take past: Memory, seed: u64, litter: Size?) -> Night? {
+  Memory { nights, scraps, lines, poems } = take past
+  if not memory.are_in_order(poems, lines.size, nights) { return none }
+
+  cart = try Cart.restore(scraps, lines)
+  var night = Night { cart, street: Street(seed), number: try Size.of(nights + 1), poems }
+  night.sweep(litter else if nights == 0 { first_litter } else { later_litter })
   night
+}
+
+pub fn Night.extent(self) -> Extent {
+  Extent { nights: @number, scraps: @cart.scraps.size, lines: @cart.lines.size, poems: @poems.size }
+}
+
+// Returns the part of his memory that comes after an earlier extent.
+pub fn Night.memory_since(self, earlier: Extent) -> Memory {
+  Memory {
+    nights: @number,
+    scraps: @cart.scraps[earlier.scraps..],
+    lines: @cart.lines[earlier.lines..],
+    poems: @poems[earlier.poems..],
+  }
 }
 
 // Each paragraph is a scrap, as in a paste, unless its words have been tipped in before.
@@ -61,11 +87,12 @@ pub fn Night.tip(edit self, papers: [Paper]) {
 }
 
 pub fn Night.greeting(self) -> List<Text> {
-  [
+  var lines: List<Text> = [
     "The shops have shut. A sweeper stops his cart beside you, with {@stock()} in it.",
-    "Tell him about your day, or type /help.",
-    "",
   ]
+  if @number > 1 { lines.push("He knows you. This is night {@number}.") }
+
+  lines + ["Tell him about your day, or type /help.", ""]
 }
 
 // Ends the night, which also ends any paste.

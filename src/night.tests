@@ -294,3 +294,64 @@ test "a tipped paragraph is skipped just when a tipped scrap has the same words 
     (9 in the cart)
     """
 }
+
+test "he brings 300 scraps on the first night, and 100 on later ones" {
+  first = Night.after(Memory {}, 1, none) else panic("refused")
+  second = Night.after(first.memory_since(Extent {}), 1, none) else panic("refused")
+  expect first.cart.remaining() == 300 and second.cart.remaining() == 400
+  expect second.cart.scraps[300..] == first.cart.scraps[..100]
+}
+
+fn two_poems() -> Memory {
+  var night = Night(1, 0)
+  _ = night.reply_from(["the good coffee", "coffee for once"], "Coffee.")
+  _ = night.reply_from(["in the rain", "rain at noon"], "Rain.")
+  night.memory_since(Extent {})
+}
+
+type Forgery =
+  | scrap_used_twice
+  | stretch_said_twice
+  | made_up_word
+  | no_shared_word
+  | lost_scrap
+  | line_in_no_poem
+  | line_in_two_poems
+  | poem_of_no_lines
+  | poem_past_the_lines
+  | poem_of_a_later_night
+
+test "he refuses a memory that breaks his rules" {
+  var past = two_poems()
+  expect Night.after(past, 1, 0) is not none
+
+  match each(Forgery.all) {
+    :scrap_used_twice => past.lines[1] = past.lines[0]
+    :stretch_said_twice => {
+      (past.scraps[3], past.scraps[4]) = (past.scraps[0], past.scraps[1])
+      past.lines[1].head.words = past.lines[0].head.words
+      past.lines[1].tail.words = past.lines[0].tail.words
+    }
+    :made_up_word => past.lines[1].head.words[0].spelling = "on"
+    :no_shared_word => {
+      (past.lines[0].tail, past.lines[1].tail) = (past.lines[1].tail, past.lines[0].tail)
+    }
+    :lost_scrap => past.scraps.truncate(4)
+    :line_in_no_poem => past.poems.truncate(1)
+    :line_in_two_poems => past.poems[1].start = 0
+    :poem_of_no_lines => past.poems.push(Poem { night: 1, told: "Hm.", start: 2, end: 2 })
+    :poem_past_the_lines => past.poems[1].end = 3
+    :poem_of_a_later_night => past.poems[1].night = 2
+  }
+
+  expect Night.after(past, 1, 0) is none
+}
+
+test "the parts of his memory add up to all of it" {
+  var night = Night(1, 3), kept = Memory {}
+  for typed in ["/paste in the rain", "/paste rain at noon", "Rain.", "/poems", "/sweep", "Bus."] {
+    _ = night.hear(typed)
+    kept.add(night.memory_since(kept.extent()))
+    expect kept == night.memory_since(Extent {}) and kept.extent() == night.extent()
+  }
+}

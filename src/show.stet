@@ -9,7 +9,7 @@ const context_words = 25
 // What a scrap's line breaks are shown as.
 const line_break = " / "
 
-// Lines and scraps are numbered from 1, through the whole night.
+// Lines and scraps are numbered from 1, through the cart's whole life.
 fn margin(at: Size) -> Text {
   claim result == signed_decimal(at + 1).pad_start(4, ' ') + "  "
 

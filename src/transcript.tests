@@ -5,12 +5,16 @@ import ./listener { Listener }
 
 // With so few words, scraps often share words and stretches.
 type Token = rain | cat | zither | the | of
-type Step = paste(Token, List<Token>) | say(Token, List<Token>)
+type Step = paste(Token, List<Token>) | say(Token, List<Token>) | come_back
 
 fn play(steps: [Step]) -> Listener {
   var listener = Listener()
   for step in steps {
-    :paste(first, rest) | :say(first, rest) = step
+    :paste(first, rest) | :say(first, rest) = step else {
+      listener.come_back()
+      continue
+    }
+
     writing = ([first] + rest).map(token => Text(token.name)).join(" ")
     if step is :say(_, _) { listener.say([writing]) } else { listener.paste(writing) }
   }
@@ -19,7 +23,7 @@ fn play(steps: [Step]) -> Listener {
   listener
 }
 
-test "any night keeps the rules" (steps: List<Step>) { _ = play(steps) }
+test "any nights on one cart keep the rules" (steps: List<Step>) { _ = play(steps) }
 
 test "a busy night keeps the rules" {
   var rng = random.new(each(0..10)), steps = List<Step>()
@@ -93,9 +97,10 @@ fn paragraph(edit rng: random.Rng) -> List<Text> {
   }
 }
 
-fn play_at_random(seed: u64, steps: Size, litter: Size = 0) -> Listener {
+fn play_at_random(seed: u64, steps: Size, litter: Size = 0, nights: Size = 1) -> Listener {
   var rng = random.new(seed), listener = Listener(seed, litter)
-  for _ in 0..steps {
+  for step in 0..steps * nights {
+    if step > 0 and step % steps == 0 { listener.come_back(seed, litter) }
     if litter > 0 and rng.chance(0.1) { listener.sweep() }
 
     match rng.below(10) {
@@ -118,6 +123,10 @@ test "a long night of untidy writing keeps the rules" {
 
 test "any night among the litter keeps the rules" (seed: u64) {
   _ = play_at_random(seed, 6, litter: 50)
+}
+
+test "a week on one cart keeps the rules, though the same litter comes every night" {
+  expect play_at_random(u64(each(0..3)), 8, litter: each(0, 30), nights: 7).unpicked.size >= 10
 }
 
 test "the litter on a topic runs out, and sweeping brings more" {
