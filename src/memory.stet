@@ -1,5 +1,6 @@
 // What he remembers from one night to the next. It only ever grows, so it can be kept a part at a
 // time.
+import bytes { Bytes }
 import ./cart { Line, Scrap }
 
 // What he was told on a night, and the positions in the cart of the lines that he answered with.
@@ -12,6 +13,8 @@ pub data Memory {
   lines: List<Line> = [],
   poems: List<Poem> = [],
 }
+
+pub Memory is Bytes { is_saved = true }
 
 // How far a memory goes.
 pub data Extent { nights: Size = 0, scraps: Size = 0, lines: Size = 0, poems: Size = 0 }

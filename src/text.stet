@@ -8,6 +8,16 @@ pub data Word {
   ends_sentence: Bool = false,
 }
 
+// A word is saved without its key, so that no file can make two different words the same.
+pub Word is StandIn {
+  fn stand_in(self) -> (Text, Text, Bool) { (@spelling, @gap, @ends_sentence) }
+
+  fn from_stand_in(take saved: (Text, Text, Bool)) -> Word? {
+    (spelling, gap, ends_sentence) = take saved
+    Word { key: key_of(spelling), spelling, gap, ends_sentence }
+  }
+}
+
 pub data Passage {
   opening: Text,  // Any punctuation before the first word.
   words: List<Word>,
