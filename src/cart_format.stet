@@ -24,6 +24,9 @@ pub data Header {
 pub table Fault | message: LogLine {
   not_a_cart    | "it isn't a cart"
   damaged       | "the cart is damaged"
+  breaks_rules  | "it holds lines that break his rules"
+  in_use        | "it's open in another run"
+  replaced      | "it has been moved, removed or replaced"
 }
 
 pub fn Header.encode(self) -> List<u8> {

@@ -1,20 +1,27 @@
 import cli
 import io
 import printf
+import system
+import ./cart_file { CartFile }
+import ./cart_format { Fault }
+import ./memory { Memory }
 import ./night { Night, Paper }
 
 // Talk to a street sweeper who answers in scraps of other people's writing.
 data Options {
-  scraps: Size = 300,    // start with N generated scraps in the cart
+  cart: cli.File?,       // keep everything in FILE, from one night to the next
+  scraps: Size?,         // bring N generated scraps: by default 300 on night 1, and 100 afterward
   seed: u64?,            // generate the same scraps each time
   tips: List<cli.File>,  // tip in the paragraphs of a text file
 }
 
 Options is cli.Cli {
-  scraps as "--scraps N", seed as "--seed N", tips as "--tip FILE"
+  cart as "--cart FILE", scraps as "--scraps N", seed as "--seed N", tips as "--tip FILE"
 }
 
-fn print(lines: [Text]) {
+fn keep_and_print(edit file: CartFile?, night: Night, lines: [Text]) {
+  if edit file is some(opened) { opened.keep(night) }
+
   for line in lines { Console.print(line) }
 }
 
@@ -26,21 +33,39 @@ fn read_paper(file: cli.File) -> Paper {
 }
 
 fn spend_night(options: Options) {
+  // These are read first, so that the cart's file isn't made if one of them can't be.
   papers = options.tips.map(read_paper)
+
+  var file: CartFile? = none, past = Memory {}
+  if options.cart is some(cart) { (file, past) = cart_file.open(cart.path()) }
+
   seed = options.seed else u64(Random.below(Int.max_value()))
-  var night = Night(seed, options.scraps), input = io.stdin()
+  var night = Night.after(past, seed, options.scraps) else fail Fault.breaks_rules
   night.tip(papers)
-  print(night.greeting())
+  keep_and_print(edit file, night, night.greeting())
+
+  var input = io.stdin()
   while not night.is_over {
     typed = input.read_line() else break
-    print(night.hear(typed.utf8_lossy()))
+    reply = night.hear(typed.utf8_lossy())
+    keep_and_print(edit file, night, reply)
   }
 
-  print(night.farewell())
+  farewell = night.farewell()
+  keep_and_print(edit file, night, farewell)
 }
 
 fn main() -> u8 {
   options = cli.read<Options>("sweeper") catch e { return cli.report(e) }
-  spend_night(options) catch e { return io.report(1, "sweeper: {e}") }
+  spend_night(options) catch e {
+    return match e {
+      io.Error(reason) => io.report(1, "sweeper: {reason}")
+      Fault(fault) => {
+        cart = options.cart else panic("only a cart's file has faults")
+        io.report(1, "sweeper: \"{system.unquoted_line(cart.text())}\": {fault.message}")
+      }
+    }
+  }
+
   0
 }

@@ -1,5 +1,7 @@
 // These tests run the real main on a simulated machine.
-import server/scenarios { CommandResult, becomes_true, run_command, start_command, write_file }
+import server/scenarios {
+  CommandResult, becomes_true, read_file, run_command, start_command, write_file,
+}
 
 fn with_tool(scene: fn()) { scenarios.run(main, autostart: false, scene) }
 
@@ -108,5 +110,199 @@ test "he won't start if a tipped file can't be read" with scenarios {
     write_file("paper/notes.txt", "in the rain\n")
     expect_refusal("--tip paper/notes.txt --tip gone.txt", "gone.txt", "no such file or folder")
     expect_refusal("--tip paper", "paper", "it's a folder")
+  })
+}
+
+fn expect_night(arguments: Str, input: Str, stdout: Str) {
+  expect run_command(arguments, input: input) == CommandResult { stdout }
+}
+
+test "he remembers scraps, stretches, lines and poems from night to night" with scenarios {
+  with_tool(() => {
+    expect_night(
+      "--cart my.cart --scraps 0",
+      "/poems\n/paste the good coffee\n/paste coffee for once\nCoffee.\n/paste very good coffee\n/quit\n",
+      """
+        The shops have shut. A sweeper stops his cart beside you, with 0 scraps in it.
+        Tell him about your day, or type /help.
+
+
+        He has no poems to show.
+
+
+        (1 picked up, 1 in the cart)
+
+
+        (1 picked up, 2 in the cart)
+
+
+           1  the good coffee for once
+
+        (2 used, 1 of yours picked up, 1 in the cart)
+
+
+        (1 picked up, 2 in the cart)
+
+        He touches his cap, and wheels 2 scraps off into the dark.
+
+        """,
+    )
+
+    expect_night(
+      "--cart my.cart --scraps 0",
+      "/paste coffee for two\nCoffee.\n/paste coffee at noon\n  Tired.   More coffee!\n/unpick 1\n/cart\n",
+      """
+        The shops have shut. A sweeper stops his cart beside you, with 2 scraps in it.
+        He knows you. This is night 2.
+        Tell him about your day, or type /help.
+
+
+        (1 picked up, 3 in the cart)
+
+
+        "I've a little on that," he says, "but nothing that will join up."
+        (0 used, 1 of yours picked up, 4 in the cart)
+
+
+        (1 picked up, 5 in the cart)
+
+
+           2  very good coffee at noon
+
+        (2 used, 2 of yours picked up, 5 in the cart)
+
+
+           1  the good coffee for once
+
+        It starts in scrap 1, something you pasted in:
+              [the good coffee]
+        and turns on "coffee" into scrap 2, something you pasted in:
+              [coffee for once]
+
+
+           3  something you said: Coffee.
+           5  something you pasted in: coffee for two
+           6  something you said: Coffee.
+           8  something you said: Tired.
+           9  something you said: More coffee!
+        (5 in the cart)
+
+        He touches his cap, and wheels 5 scraps off into the dark.
+
+        """,
+    )
+
+    expect_night(
+      "--cart my.cart",
+      "/poems\n/poems 2\n/poems 3\n/poems 4\n/poems last\n",
+      """
+        The shops have shut. A sweeper stops his cart beside you, with 105 scraps in it.
+        He knows you. This is night 3.
+        Tell him about your day, or type /help.
+
+
+        Night 1: Coffee.
+           1  the good coffee for once
+
+        Night 2: Tired. More coffee!
+           2  very good coffee at noon
+
+
+        Night 2: Tired. More coffee!
+           2  very good coffee at noon
+
+
+        He has no poems to show.
+
+
+        There's no such night. They go from 1 to 3.
+
+
+        There's no such night. They go from 1 to 3.
+
+        He touches his cap, and wheels 105 scraps off into the dark.
+
+        """,
+    )
+  })
+}
+
+test "a page is tipped only once in a cart's life, and a night that he refuses isn't counted"
+    with scenarios {
+  with_tool(() => {
+    write_file("paper/notes.txt", "in the rain\n\n* * *\n\n/done\nfor now\n\nIn the RAIN!\n")
+    write_file("flyer.txt", "rain at noon.\n")
+    write_file("later.txt", "Rain, at noon\n\nsnow by night\n")
+    expect_night(
+      "--cart tips.cart --scraps 0 --tip paper/notes.txt --tip flyer.txt",
+      "/cart\nRain.\n/unpick\n",
+      """
+        The shops have shut. A sweeper stops his cart beside you, with 3 scraps in it.
+        Tell him about your day, or type /help.
+
+
+           1  a page of notes.txt: in the rain
+           2  a page of notes.txt: /done / for now
+           3  a page of flyer.txt: rain at noon.
+        (3 in the cart)
+
+
+           1  in the rain at noon
+
+        (2 used, 1 of yours picked up, 2 in the cart)
+
+
+           1  in the rain at noon
+
+        It starts in scrap 1, a page of notes.txt:
+              [in the rain]
+        and turns on "rain" into scrap 3, a page of flyer.txt:
+              [rain at noon].
+
+        He touches his cap, and wheels 2 scraps off into the dark.
+
+        """,
+    )
+
+    expect_refusal(
+      "--cart tips.cart --scraps 0 --tip later.txt --tip missing.txt",
+      "missing.txt",
+      "no such file or folder",
+    )
+
+    expect_night(
+      "--cart tips.cart --scraps 0 --tip paper/notes.txt --tip later.txt",
+      "/cart\n/unpick\n",
+      """
+        The shops have shut. A sweeper stops his cart beside you, with 3 scraps in it.
+        He knows you. This is night 2.
+        Tell him about your day, or type /help.
+
+
+           2  a page of notes.txt: /done / for now
+           4  something you said: Rain.
+           5  a page of later.txt: snow by night
+        (3 in the cart)
+
+
+           1  in the rain at noon
+
+        It starts in scrap 1, a page of notes.txt:
+              [in the rain]
+        and turns on "rain" into scrap 3, a page of flyer.txt:
+              [rain at noon].
+
+        He touches his cap, and wheels 3 scraps off into the dark.
+
+        """,
+    )
+  })
+}
+
+test "he leaves alone a file that isn't a cart" with scenarios {
+  with_tool(() => {
+    write_file("diary.txt", "Monday. It rained all day.\n")
+    expect_refusal("--cart diary.txt", "diary.txt", "it isn't a cart")
+    expect read_file("diary.txt") == "Monday. It rained all day.\n"
   })
 }
