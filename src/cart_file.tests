@@ -1,0 +1,188 @@
+// These tests run the real main on a simulated machine, where things go wrong.
+import server/scenarios {
+  CommandResult, HostProcess, becomes_true, main_host, power_loss, read_file, read_file_bytes,
+  remove_file, run_command, set_disk_fault, start_command, write_file,
+}
+import tasks
+import ./main
+
+const on_cart = "--cart my.cart --scraps 0"
+const coffee = "/paste the good coffee\n/paste coffee for once\nCoffee.\n"
+const rain = "/paste in the rain\n/paste rain at noon\nRain.\n"
+
+fn with_tool(scene: fn()) { scenarios.run(main.main, autostart: false, scene) }
+
+// Returns what he prints on a night that has to go well.
+fn visit(input: Str) -> Text {
+  night = run_command(on_cart, input: input)
+  expect night.exit_code == 0 and night.stderr == ""
+  night.stdout
+}
+
+fn complaint(reason: Str) -> Text { "sweeper: \"my.cart\": {reason}\n" }
+
+fn expect_refusal(reason: Str) {
+  before = read_file_bytes("my.cart")
+  expect run_command(on_cart, input: rain)
+    == CommandResult { exit_code: 1, stderr: complaint(reason) }
+  expect read_file_bytes("my.cart") == before
+}
+
+fn saved() -> List<u8> { read_file_bytes("my.cart") else panic("there's no cart") }
+
+// Starts a night, and leaves him waiting for more once he has said a line.
+fn start_with_coffee() -> HostProcess {
+  sweeper = start_command(on_cart)
+  sweeper.type_text(coffee)
+  expect becomes_true(1s, () => sweeper.stdout().contains("the good coffee for once"))
+  sweeper
+}
+
+test "an empty file starts night 1" with scenarios {
+  with_tool(() => {
+    write_file("my.cart", "")
+    expect not visit("").contains("He knows you")
+    expect visit("").contains("This is night 2.")
+  })
+}
+
+test "the cart's file isn't made if a tipped file can't be read" with scenarios {
+  with_tool(() => {
+    expect run_command("{on_cart} --tip gone.txt").exit_code == 1 and read_file("my.cart") is none
+  })
+}
+
+test "he leaves alone a cart that's damaged" with scenarios {
+  with_tool(() => {
+    _ = visit(coffee)
+    first_night = saved()
+    _ = visit(rain)
+    var changed = saved()
+    changed[changed.size - 1] ^= 1
+    for damaged in [changed, copy saved()[..first_night.size], saved() + "\n".bytes] {
+      write_file("my.cart", damaged)
+      expect_refusal("the cart is damaged")
+    }
+  })
+}
+
+test "he leaves alone a cart that holds a line twice" with scenarios {
+  with_tool(() => {
+    var night = Night(1, 0)
+    for typed in coffee.lines() { _ = night.hear(typed) }
+
+    var past = night.memory_since(Extent {})
+    past.lines.push(past.lines[0])
+    past.poems[0].end = 2
+    body = bytes.encode(past)
+    write_file("my.cart", Header {}.adding(body).encode() + body)
+    expect_refusal("it holds lines that break his rules")
+  })
+}
+
+test "a cart is refused while it's open, and has all he printed once he's killed" with scenarios {
+  with_tool(() => {
+    sweeper = start_with_coffee()
+    expect_refusal("it's open in another run")
+    if each(true, false) { sweeper.signal(:kill) } else { power_loss() }
+
+    next = visit("/poems")
+    expect next.contains("This is night 2.") and next.contains("   1  the good coffee for once")
+  })
+}
+
+test "commands that only show leave the file as it was" with scenarios {
+  with_tool(() => {
+    sweeper = start_with_coffee()
+    before = saved()
+    sweeper.type_text("/poems\n/poems 1\n/unpick\n/cart\n/help\n/quit\n")
+    expect sweeper.wait_for_exit(1s) == 0 and saved() == before
+  })
+}
+
+test "a paste that's ended by the end of the night is kept" with scenarios {
+  with_tool(() => {
+    _ = visit("/paste\nmilk\n{each("", "/quit\n")}")
+    expect visit("/cart").contains("   1  something you pasted in: milk\n")
+  })
+}
+
+// He has to stop at the next thing that he's told, with no answer.
+fn expect_no_answer(sweeper: HostProcess, reason: Str) {
+  printed = sweeper.stdout()
+  sweeper.type_text("Zithers.\n")
+  expect sweeper.wait_for_exit(1s) == 1
+  expect sweeper.stdout() == printed and sweeper.stderr() == complaint(reason)
+}
+
+test "he gives no answer that he can't save" with scenarios {
+  with_tool(() => {
+    sweeper = start_with_coffee()
+    set_disk_fault(:full)
+    expect_no_answer(sweeper, "the disk is full")
+    set_disk_fault(:ok)
+    next = visit("/poems\n/cart")
+    expect next.contains("   1  the good coffee for once") and not next.contains("Zithers")
+  })
+}
+
+test "he doesn't go on saving to a file that has been removed" with scenarios {
+  with_tool(() => {
+    sweeper = start_with_coffee()
+    remove_file("my.cart")
+    expect_no_answer(sweeper, "it has been moved, removed or replaced")
+  })
+}
+
+test "he doesn't overwrite what was copied over his cart during the night" with scenarios {
+  with_tool(() => {
+    _ = visit("")
+    (copied, reason) = each(
+      (copy "Monday.\n".bytes, "it isn't a cart"),
+      (saved(), "it has been moved, removed or replaced"),
+    )
+
+    sweeper = start_with_coffee()
+    main_host().edit_disk(disk => disk.write_file("my.cart", copied))
+    expect_no_answer(sweeper, reason)
+    expect saved() == copied
+  })
+}
+
+fn numbered_lines(printed: Str) -> List<Text> {
+  printed.lines().filter(line => line.starts_with("   ")).map(line => Text(line))
+}
+
+// A later night has each of these lines, and doesn't say it again when given the same scraps.
+fn expect_remembered(heard: [Text]) {
+  expect Set.of(heard.map(line => Text(line[6..]))).size == heard.size
+
+  poems = numbered_lines(visit("/poems"))
+  expect heard.all(line => poems.has(line))
+
+  again = numbered_lines(visit(coffee + rain))
+  expect again.all(line => heard.all(earlier => earlier[6..] != line[6..]))
+
+  power_loss()
+  expect numbered_lines(visit("/poems")) == poems + again
+}
+
+test "whatever fails, the cart opens again and has every line that was heard" with scenarios {
+  with_tool(() => {
+    earlier = if each(true, false) { visit(coffee) } else { "" }
+    interrupted = simulate(() => run_command(on_cart, input: rain))
+    expect_remembered(numbered_lines(earlier + interrupted.stdout))
+  })
+}
+
+test "of runs that start together on a new cart, each has a night of its own or is refused"
+    with scenarios {
+  with_tool(() => {
+    runs = simulate(only: [], () => tasks.map_index(3, _ => run_command(on_cart, input: rain)))
+    nights = runs.filter(run => run.exit_code == 0)
+    refusal = CommandResult { exit_code: 1, stderr: complaint("it's open in another run") }
+    expect nights.size >= 1 and runs.all(run => run.exit_code == 0 or run == refusal)
+    expect visit("").contains("This is night {nights.size + 1}.")
+    expect_remembered(nights.flat_map(run => numbered_lines(run.stdout)))
+  })
+}
