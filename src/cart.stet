@@ -64,8 +64,14 @@ pub fn Cart.new() -> Cart { Cart {} }
 
 // Rebuilds a cart, checking each line as if it were new. Returns none if one breaks a rule.
 pub fn Cart.restore(take scraps: List<Scrap>, lines: [Line]) -> Cart? {
+  claim if result is some(cart) { cart.scraps == old scraps and cart.lines == lines }
+  claim (result is not none)
+    == every at, line in lines { keeps_the_rules(old scraps, lines[..at], line) }
+
   var cart = Cart { scraps }
-  for line in lines {
+  for at, line in lines {
+    invariant cart.scraps == old scraps and cart.lines == lines[..at]
+
     if not cart.recite(line) { return none }
   }
 
@@ -283,7 +289,7 @@ pub spec fn Line.spoken(self) -> [u8] {
     + text.quoted(@tail.words[1..], " ")
 }
 
-spec fn keeps_the_rules(scraps: [Scrap], earlier_lines: [Line], line: Line) -> Bool {
+pub spec fn keeps_the_rules(scraps: [Scrap], earlier_lines: [Line], line: Line) -> Bool {
   is_cut_from(scraps, line.head)
     and is_cut_from(scraps, line.tail)
     and turns_on_shared_word(line)

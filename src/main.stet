@@ -20,6 +20,9 @@ Options is cli.Cli {
 }
 
 fn keep_and_print(edit file: CartFile?, night: Night, lines: [Text]) {
+  // With a cart's file, he prints nothing unless the save has succeeded.
+  claim before Console.print(_) { old file is none or CartFile.keep returned _ }
+
   if edit file is some(opened) { opened.keep(night) }
 
   for line in lines { Console.print(line) }
@@ -33,6 +36,8 @@ fn read_paper(file: cli.File) -> Paper {
 }
 
 fn spend_night(options: Options) {
+  claim never uses Console.print except [keep_and_print]
+
   // These are read first, so that the cart's file isn't made if one of them can't be.
   papers = options.tips.map(read_paper)
 

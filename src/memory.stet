@@ -24,6 +24,9 @@ pub fn Memory.extent(self) -> Extent {
 }
 
 pub fn Memory.add(edit self, take part: Memory) {
+  claim @nights == (old part).nights and @scraps == old @scraps + (old part).scraps
+  claim @lines == old @lines + (old part).lines and @poems == old @poems + (old part).poems
+
   Memory { nights, scraps, lines, poems } = take part
   @nights = nights
   @scraps.append(scraps)
@@ -33,12 +36,28 @@ pub fn Memory.add(edit self, take part: Memory) {
 
 // Returns true if each line is in just one poem, and the poems are in the order of their nights.
 pub fn are_in_order(poems: [Poem], lines: Size, nights: Size) -> Bool {
+  claim result == is_history(poems, lines, nights)
+
   var end = 0, night = 1
-  for poem in poems {
+  for at, poem in poems {
+    invariant is_history(poems[..at], end, nights)
+    invariant night == if at == 0 { 1 } else { poems[at - 1].night }
+
     if poem.start != end or poem.end <= end or not (night <= poem.night <= nights) { return false }
 
     (end, night) = (poem.end, poem.night)
   }
 
   end == lines
+}
+
+// Each poem takes up where the one before left off, on the same night or a later one, and the last
+// ends with the last line.
+pub spec fn is_history(poems: [Poem], lines: Int, nights: Int) -> Bool {
+  lines == (if poems.is_empty() { 0 } else { poems[poems.size - 1].end })
+    and (poems.is_empty() or poems[0].start == 0)
+    and every poem in poems { poem.start < poem.end <= lines and 1 <= poem.night <= nights }
+    and every at in 1..poems.size {
+      poems[at].start == poems[at - 1].end and poems[at].night >= poems[at - 1].night
+    }
 }

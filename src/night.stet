@@ -1,6 +1,6 @@
 // One night's conversation. It takes a line that was typed, and returns the lines to print.
 import unicode
-import ./cart { Cart, Scrap, has_fallen_in }
+import ./cart { Cart, Scrap, has_fallen_in, keeps_the_rules }
 import ./memory { Extent, Memory, Poem }
 import ./poet
 import ./show
@@ -40,6 +40,9 @@ pub type Night {
   claim every method {
     (old @cart.scraps).is_prefix_of(@cart.scraps) and (old @cart.lines).is_prefix_of(@cart.lines)
   }
+  claim every method { (old @poems).is_prefix_of(@poems) and @number == old @number }
+  // Every line is in just one poem.
+  claim @number >= 1 and memory.is_history(@poems, @cart.lines.size, @number)
 
 // Begins the first night.
 pub fn Night.new(seed: u64, litter: Size) -> Night {
@@ -48,6 +51,16 @@ pub fn Night.new(seed: u64, litter: Size) -> Night {
 
 // Begins the night after those that he remembers. Returns none if they broke his rules.
 pub fn Night.after(take past: Memory, seed: u64, litter: Size?) -> Night? {
+  // It's the next night, and he has every scrap, line and poem in its old place.
+  claim if result is some(night) {
+    night.number == (old past).nights + 1
+      and (old past).scraps.is_prefix_of(night.cart.scraps)
+      and night.cart.lines == (old past).lines
+      and night.poems == (old past).poems
+  }
+
+  claim (result is not none) == (is_lawful(old past) and (old past).nights < 1 << 56)
+
   Memory { nights, scraps, lines, poems } = take past
   if not memory.are_in_order(poems, lines.size, nights) { return none }
 
@@ -63,6 +76,10 @@ pub fn Night.extent(self) -> Extent {
 
 // Returns the part of his memory that comes after an earlier extent.
 pub fn Night.memory_since(self, earlier: Extent) -> Memory {
+  claim result.nights == @number and @cart.scraps[..earlier.scraps] + result.scraps == @cart.scraps
+  claim @cart.lines[..earlier.lines] + result.lines == @cart.lines
+  claim @poems[..earlier.poems] + result.poems == @poems
+
   Memory {
     nights: @number,
     scraps: @cart.scraps[earlier.scraps..],
@@ -73,12 +90,24 @@ pub fn Night.memory_since(self, earlier: Extent) -> Memory {
 
 // Each paragraph is a scrap, as in a paste, unless its words have been tipped in before.
 pub fn Night.tip(edit self, papers: [Paper]) {
-  var tipped = Set.of(@cart.scraps.filter_map(scrap => {
-    if scrap.source is :page(_) { scrap.passage.keys() } else { none }
-  }))
+  claim @cart.lines == old @cart.lines
+  claim repeats_no_page(@cart.scraps, from: old @cart.scraps.size)
+
+  var tipped = Set<List<Text>>()
+  for at, scrap in @cart.scraps {
+    invariant has_every_page(tipped, @cart.scraps[..at])
+
+    if scrap.source is :page(_) { tipped.add(scrap.passage.keys()) }
+  }
 
   for paper in papers {
+    invariant has_every_page(tipped, @cart.scraps)
+    invariant repeats_no_page(@cart.scraps, from: old @cart.scraps.size)
+
     for passage in take text.read_paragraphs(paper.lines.map(line => Text(unicode.trim(line)))) {
+      invariant has_every_page(tipped, @cart.scraps)
+      invariant repeats_no_page(@cart.scraps, from: old @cart.scraps.size)
+
       if tipped.add(passage.keys()) {
         @cart.gather(Scrap { source: :page(paper.file_name), passage })
       }
@@ -237,7 +266,30 @@ fn Night.sweep(edit self, scraps: Size) {
 
 fn Night.stock(self) -> Text { @cart.remaining().with_noun("scrap", "scraps") }
 
+// However a night has gone, he'll accept what he remembers of it.
+pub proof fn Night.can_be_followed(self) { claim is_lawful(@memory_since(Extent {})) }
+
 // The terms that the claims use.
+
+// From that position on, no scrap has the same words as a page before it.
+spec fn repeats_no_page(scraps: [Scrap], from: Size) -> Bool {
+  every later in from..scraps.size, earlier in 0..later {
+    if scraps[earlier].source is :page(_) { words_of(scraps[earlier]) != words_of(scraps[later]) }
+  }
+}
+
+spec fn has_every_page(tipped: Set<List<Text>>, scraps: [Scrap]) -> Bool {
+  every scrap in scraps {
+    if scrap.source is :page(_) { tipped.has(words_of(scrap)) }
+  }
+}
+
+spec fn words_of(scrap: Scrap) -> [Text] { scrap.passage.words.map(word => word.key) }
+
+spec fn is_lawful(past: Memory) -> Bool {
+  memory.is_history(past.poems, past.lines.size, past.nights)
+    and every at, line in past.lines { keeps_the_rules(past.scraps, past.lines[..at], line) }
+}
 
 // He prints the one to four lines that he has just made, all from scraps that touch on the subject,
 // or else the true reason why there's none. Then he counts the scraps used, picked up and left.

@@ -32,6 +32,12 @@ pub spec fn numbered(at: Int, said: Line) -> [u8] {
 pub fn poem(cart: Cart, said: Poem) -> List<Text> {
   require said.start <= said.end <= cart.lines.size
 
+  // Under its heading are its lines, just as he said them.
+  claim result.size == 1 + said.end - said.start
+  claim every at in said.start..said.end {
+    result[1 + at - said.start] == numbered(at, cart.lines[at])
+  }
+
   ["Night {said.night}: {said.told}"]
     + List<Text>.filled_by(said.end - said.start, at => line(cart, said.start + at))
 }
