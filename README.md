@@ -27,25 +27,81 @@ Build it with `stet build`, and run `tmp/main`. With `tmp/main --seed 5`, type:
 | Type | To |
 |-|-|
 | `/unpick N` | see where line N came from, or the last line if there's no N |
+| `/poems N` | see the poems of night N, or all of them if there's no N |
 | `/paste TEXT` | give him a scrap |
 | `/paste` | give him several, with a blank line between them and `/done` after the last |
 | `/sweep` | have him gather 100 more from the street |
 | `/cart` | list what's in the cart |
 | `/help`, `/quit` | list these, or say good night |
 
-He starts with 300 generated scraps. `--scraps N` changes that, and with `--scraps 0` he has only
-what you give him. `--seed N` repeats a night. Nothing is saved. The litter, and the topics and
-irregular forms that he knows, are in words/, and are built into the program. He answers at once from
-an ordinary cart, and in some seconds from one of a million words.
+He brings 300 generated scraps on the first night, and 100 on each later one. `--scraps N` changes
+that, and with `--scraps 0` he has only what you give him. `--seed N` repeats the litter. The litter,
+and the topics and irregular forms that he knows, are in words/, and are built into the program. He
+answers at once from an ordinary cart, and in some seconds from one of a million words.
 
 A word with hyphens also touches on what its parts do, so "rain-soaked" gets a poem about rain. A
 part that's a small word, or has fewer than three letters, counts for nothing. Only hyphens make
 parts, so the mistyped "bus.It" and a clause of Chinese have none. He doesn't tell a word's meanings
 apart, so "I had to leave" can get a line about a garden, through "leaves".
 
+## From night to night
+With `--cart FILE` he keeps everything in FILE, and each run is the next night. Without it, nothing is
+saved. Here are two nights on one cart:
+
+    $ tmp/main --cart my.cart --seed 5
+    The shops have shut. A sweeper stops his cart beside you, with 300 scraps in it.
+    Tell him about your day, or type /help.
+
+    I missed the bus and got soaked in the rain.
+
+       1  I waited for you in the rain inside your walls
+       2  coins for the bus and a child gave me a biscuit
+       3  We were soaked to the sound of rain
+       4  soap that smells of rain and after bad news
+
+    (8 used, 1 of yours picked up, 293 in the cart)
+
+    /quit
+    He touches his cap, and wheels 293 scraps off into the dark.
+
+    $ tmp/main --cart my.cart --seed 6
+    The shops have shut. A sweeper stops his cart beside you, with 393 scraps in it.
+    He knows you. This is night 2.
+    Tell him about your day, or type /help.
+
+    More rain.
+
+       5  Our men can find the rain until the library closed
+       6  We were children in the same rain and then it rains
+       7  candles in case of a storm and asked for toast
+       8  I have been carrying your umbrella that will stay with me
+
+    (8 used, 1 of yours picked up, 386 in the cart)
+
+    /poems 1
+
+    Night 1: I missed the bus and got soaked in the rain.
+       1  I waited for you in the rain inside your walls
+       2  coins for the bus and a child gave me a biscuit
+       3  We were soaked to the sound of rain
+       4  soap that smells of rain and after bad news
+
+**The file holds all that you told him,** pasted or tipped in, even once it's used. It isn't
+encrypted, but only you can read a file that he makes.
+
+He saves before he prints, so whatever you've seen is kept, even if he's killed. If he can't save, he
+says why and exits with 1. He won't start on a file that isn't a cart, is damaged, holds lines that
+break his rules or is open in another run, and he leaves it as it was. He can't mend a damaged cart,
+so copy yours between nights if it's dear to you. One of 100,000 scraps takes about 12 MB, and opens
+in under a second.
+
+When the litter wears thin, `--tip FILE` tips in a text file, with each paragraph as a scrap. You can
+repeat the option, and it works without `--cart`. A paragraph whose words were tipped in before is
+skipped, so you can tip a growing diary every night.
+
 ## What's proved
 Every line is checked before it's said. It's proved that the check passes just the lines that keep
-these rules, and that they hold for all the lines of a night:
+these rules, and that they hold for all the lines of a cart, including those of earlier nights:
 - Every piece is an unbroken run of at least three words from a scrap that he gathered.
 - Every line joins two different scraps, on a word that both contain.
 - No scrap is used twice. No three words in a row are said twice, in one line or in two, whether
@@ -62,6 +118,16 @@ Of his answer to whatever you tell him, it's proved that:
 - Each line that he prints is its first piece and then its second, with the shared word once.
 - Your sentences fall into the cart unused, and each of your words is in just one of them.
 - The counts after it, of scraps used, picked up and left, are right.
+
+Of one night and the next, it's proved that:
+- Given what he remembers, he begins the next night with every scrap, line and poem in its old place.
+  He refuses a memory just when its lines break the rules above, its poems don't match its lines and
+  nights, or it has had 2^56 nights. No night leaves him with lines or poems that he'd refuse.
+- While he has a cart's file open, he prints nothing until a call to save has succeeded. That the file
+  then holds his memory, and gives it back, is only tested.
+- Every line is in just one poem, and no poem changes afterward. A poem's lines are shown as he said
+  them.
+- No paragraph is tipped in that has the same words as one that was tipped before.
 
 It's also proved that:
 - A scrap leaves the cart when a line uses it, and only then. No command uses one up, and nothing
@@ -84,8 +150,14 @@ to be printed.
 - That your sentences keep their punctuation as they fall in.
 - The text around the brackets of `/unpick`, and that they can be told from a scrap's own.
 - The text of each row of `/cart`, and the other messages.
-- The generated litter, reading and printing at the terminal, and speed on a large paste.
+- Which poems `/poems` lists, and their headings.
+- Cutting a tipped file into scraps, naming them, and that every new paragraph falls in.
+- The cart's file: that it reads back as it was saved, that damage is noticed, and that it's private
+  and open in one run at a time. A simulation kills him, cuts the power and fails the disk as he saves.
+  It's assumed that a disk writes the 52 bytes of the file's header whole or not at all.
+- The generated litter, reading and printing at the terminal, and speed on a large paste or cart.
 
 Generated nights are checked against the rules from nothing but what's typed and printed. They have
 punctuation, capitals, hyphens, word forms, topics, pastes of several lines, `/sweep`, `/cart` and the
-litter, and each answer is set beside a search of every pair of three-word pieces.
+litter, and some run to a week on one cart. Each answer is set beside a search of every pair of
+three-word pieces.
