@@ -1,7 +1,10 @@
 # Notes
 
 ## Open questions about the spec
-None.
+- Should `/fix` reach a scrap that he has already used? The ticket says "wherever it comes in the
+  scraps that I've said or pasted", but by rule 6 a line that I've seen always unpicks the same way,
+  and that shows its two scraps. The ticket doesn't name rule 6, so it stands: a used scrap is neither
+  fixed nor counted. So a name that's in one still shows in `/unpick`, and in `/poems` if he said it.
 
 ## Rules that must always hold
 1. He never makes words up: every piece is an unbroken run of words from a real scrap.
@@ -25,6 +28,10 @@ None.
 9. He never overwrites a file that he can't read as a cart. When he refuses to start, he prints only a
    message on standard error that names the file, and exits with 1. The cart's file is neither changed
    nor made, and no night is counted.
+10. A fix changes no other word, and no scrap's number or source. It leaves his litter and tipped pages
+    alone.
+11. With `--cart`, a fix that he has answered is still there on every later night, however this one
+    ended.
 
 ## Other rules
 - A scrap touches on what you said if it has a form of one of your words, or a word from the same
@@ -68,3 +75,9 @@ None.
   permissions alone.
 - If the cart's file is moved, removed or replaced during a night, he can't save.
 - If he's stopped between saving a poem and printing it, it counts as said, and `/poems` shows it.
+- `/fix OLD NEW` matches OLD as a join would, so never a part of a word with hyphens. It counts each
+  scrap in the cart that I said or pasted and that has OLD, even if it was already spelled as NEW.
+- OLD and NEW must each be one word with no marks around it, so "e.g" will do, but not "e.g.".
+- A fix is done once. It doesn't reach what I type later, or the heading of a poem.
+- A fix never parts or merges words or scraps. "4,teh" is still two words after `/fix teh 5`, and a
+  sentence that ended at a mistyped "Dr." is still a scrap of its own.
