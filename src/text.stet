@@ -67,9 +67,14 @@ fn Passage.label_words(edit self) {
   claim as_written(self) == as_written(old self)
   claim every word in @words { word.key == key_of(word.spelling) }
 
+  for edit word in @words { word.key = key_of(word.spelling) }
+
+  @mark_sentence_ends()
+}
+
+fn Passage.mark_sentence_ends(edit self) {
   var next_letter = ' '
   for edit word in reverse @words {
-    word.key = key_of(word.spelling)
     word.ends_sentence = word.has_stop(next_letter)
     next_letter = word.spelling.chars.first() else panic("a word has a letter")
   }
@@ -97,6 +102,13 @@ pub fn read_paragraphs(lines: [Text]) -> List<Passage> {
     lines.split_where(line => line.is_empty()).map(paragraph => read(paragraph.join("\n")))
   passages.retain(passage => not passage.words.is_empty())
   passages
+}
+
+// Returns none unless the writing is exactly one word, with no marks around it.
+pub fn read_word(writing: Str) -> Word? {
+  claim if result is some(word) { word.spelling == writing and word.key == key_of(writing) }
+
+  read(writing).words.first_where(word => word.spelling == writing)
 }
 
 // Evens out the spaces, and replaces anything that a terminal would take as an instruction.
@@ -215,6 +227,20 @@ fn part_gap(gap: Str) -> (Str, Str) {
 
 pub fn Passage.keys(self) -> List<Text> { @words.map(word => word.key) }
 
+// Puts `right` in place of each word that's the same as `wrong`.
+pub fn Passage.respell(edit self, wrong: Word, right: Word) {
+  claim is_respelled(old self, self, wrong, right)
+
+  for edit word in @words {
+    if word.key == wrong.key {
+      word = Word { ..word, spelling: right.spelling, key: right.key }
+    }
+  }
+
+  // The period after "Dt" no longer ends a sentence once that's "Dr".
+  @mark_sentence_ends()
+}
+
 // Returns all of the passage on one line.
 pub fn Passage.writing(self) -> Text { @opening.replace("\n", " ") + write(@words, " ") }
 
@@ -248,6 +274,18 @@ pub spec fn written(words: [Word], line_break: [u8]) -> [u8] {
 pub spec fn quoted(words: [Word], line_break: [u8]) -> [u8] {
   last = words.last() else return []
   written(words[..words.size - 1], line_break) + last.spelling.bytes
+}
+
+// Each `wrong` has become `right`. The other words, and all the punctuation, are as they were.
+pub spec fn is_respelled(before: Passage, after: Passage, wrong: Word, right: Word) -> Bool {
+  after.opening == before.opening
+    and after.words.size == before.words.size
+    and every at, word in before.words {
+      wanted = if word.key == wrong.key { right } else { word }
+      after.words[at].spelling == wanted.spelling
+        and after.words[at].key == wanted.key
+        and after.words[at].gap == word.gap
+    }
 }
 
 // The words without their punctuation.

@@ -107,3 +107,37 @@ test "reading loses nothing" (writing: Text) {
     == passage.words.map(word => (word.spelling, word.key))
   if not passage.words.is_empty() { expect parted.map(in_full).join("") == tidy(writing) }
 }
+
+test "one word is read just as it was typed" {
+  writing = each("a", "TEH", "it’s", "half-price", "6:15", "e.g", "cafe\u{301}", "co\u{ad}op", "雨")
+  expect read_word(writing)?.spelling == writing
+}
+
+test "anything but one bare word isn't a word" {
+  writing =
+    each("", "*", "the!", "'tis", "-ish", "e.g.", "a/b", "a b", "a\u{200b}b", "\u{feff}a", "a\u{7}")
+  expect read_word(writing) is none
+}
+
+fn respelled(writing: Str, wrong: Str, right: Str) -> Passage {
+  var passage = read(writing)
+  passage.respell(read(wrong).words[0], read(right).words[0])
+  passage
+}
+
+test "a respelled passage reads as if it had been typed that way" {
+  (writing, wrong, right, wanted) = each(
+    ("(Teh) end,\nof TEH Tehran", "teh", "the", "(the) end,\nof the Tehran"),
+    ("tom, Tom's tom-cat", "TOM", "Sam", "Sam, Tom's tom-cat"),
+    ("it’s cafe\u{301}", "CAFÉ", "tea-time", "it’s tea-time"),
+    ("Ask Dt. Ito", "dt", "Dr", "Ask Dr. Ito"),
+    ("On Elm St. We met", "st", "Street", "On Elm Street. We met"),
+    ("At 6 p.m. tom left", "tom", "Tom", "At 6 p.m. Tom left"),
+  )
+
+  expect respelled(writing, wrong, right) == read(wanted)
+}
+
+test "respelling doesn't merge a word with the one beside it" {
+  expect respelled("4,teh", "teh", "5").keys() == ["4", "5"]
+}
