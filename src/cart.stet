@@ -112,6 +112,25 @@ pub fn Cart.gather_all(edit self, source: Source, take passages: List<Passage>) 
   for passage in take passages { @gather(Scrap { source, passage }) }
 }
 
+// Respells a word in the scraps that you said or pasted, and returns the positions of those that
+// had it. A used scrap is left alone, or its line would no longer unpick as it did.
+pub fn Cart.fix(edit self, wrong: Word, right: Word) -> List<Size> {
+  claim result == to_fix(old self, wrong)
+  claim is_fixed(old self, self, wrong, right)
+
+  var fixed = List<Size>()
+  for at in 0..@scraps.size {
+    if @used.has(at) or @scraps[at].source is not :pasted | :yours { continue }
+
+    if @scraps[at].passage.words.any(word => word.key == wrong.key) {
+      @scraps[at].passage.respell(wrong, right)
+      fixed.push(at)
+    }
+  }
+
+  fixed
+}
+
 // Adds the line to the cart's, and takes its scraps out of the cart. Returns false, and changes
 // nothing, if the line would break a rule.
 pub fn Cart.recite(edit self, line: Line) -> Bool {
@@ -279,6 +298,35 @@ pub spec fn Cart.allows(self, line: Line) -> Bool { keeps_the_rules(@scraps, @li
 pub spec fn has_fallen_in(before: Cart, after: Cart, source: Source, passages: [Passage]) -> Bool {
   after.scraps == before.scraps + passages.map(passage => Scrap { source, passage })
     and every scrap in before.scraps.size..after.scraps.size { is_unused(after.lines, scrap) }
+}
+
+// You said or pasted the scrap, and no line has used it.
+pub spec fn Cart.may_fix(self, scrap: Int) -> Bool {
+  0 <= scrap < @scraps.size
+    and @scraps[scrap].source is :pasted | :yours
+    and is_unused(@lines, scrap)
+}
+
+pub spec fn to_fix(cart: Cart, wrong: Word) -> [Int] {
+  range_list(0, cart.scraps.size).filter(scrap => needs_fix(cart, scrap, wrong))
+}
+
+spec fn needs_fix(cart: Cart, scrap: Int, wrong: Word) -> Bool {
+  cart.may_fix(scrap) and any word in cart.scraps[scrap].passage.words { word.key == wrong.key }
+}
+
+// The word is respelled in each scrap that needed it, and nothing else has changed.
+pub spec fn is_fixed(before: Cart, after: Cart, wrong: Word, right: Word) -> Bool {
+  after.lines == before.lines
+    and after.scraps.size == before.scraps.size
+    and every at, scrap in before.scraps {
+      if needs_fix(before, at, wrong) {
+        after.scraps[at].source == scrap.source
+          and text.is_respelled(scrap.passage, after.scraps[at].passage, wrong, right)
+      } else {
+        after.scraps[at] == scrap
+      }
+    }
 }
 
 // The whole head, and then the tail from just after its first word, which the head has ended on.

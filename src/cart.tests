@@ -48,3 +48,28 @@ test "the words across a join can't also be elsewhere in the line" {
   expect not cart.recite(Line { head: cart.piece(0, 0, 7), tail })
   expect cart.recite(Line { head: cart.piece(0, 1, 7), tail })
 }
+
+fn word(writing: Str) -> Word { text.read_word(writing) else panic("not a word") }
+
+test "a fix reaches just the scraps that you said or pasted" {
+  var cart = Cart()
+  sources: List<Source> = [:shopping_list, :yours, :flyer, :love_note, :page("a"), :pasted]
+  for source in sources {
+    cart.gather(Scrap { source, passage: text.read("teh end, teh") })
+  }
+
+  expect cart.fix(word("teh"), word("the")) == [1, 5]
+  for at, scrap in cart.scraps {
+    expect scrap.source == sources[at]
+    expect scrap.passage.writing() == if at is 1 | 5 { "the end, the" } else { "teh end, teh" }
+  }
+}
+
+test "a fix leaves a used scrap alone, inside its piece and outside it" {
+  var cart = example()
+  expect cart.recite(Line { head: cart.piece(0, 1, 5), tail: cart.piece(1, 0, 5) })
+
+  used = copy cart.scraps[..2]
+  expect cart.fix(word(each("I", "waited")), word("we")) == [2]
+  expect cart.scraps[..2] == used and Cart.restore(cart.scraps, cart.lines) is not none
+}
