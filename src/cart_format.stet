@@ -69,7 +69,8 @@ pub fn read_body(header: Header, body: [u8]) -> Memory {
 
   var past = Memory {}, at = 0
   while at < body.size {
-    past.add(bytes.try_decode_at<Memory>(body, edit at) else fail Fault.damaged)
+    part = bytes.try_decode_at<Memory>(body, edit at) else fail Fault.damaged
+    if not past.add(part) { fail Fault.damaged }
   }
 
   past

@@ -66,6 +66,13 @@ test "a body that isn't a memory is refused, though its checksum is right" {
   expect refusal(Header {}.adding("rain").encode() + "rain".bytes) == :damaged
 }
 
+test "a fix to a scrap that isn't there is refused, though its checksum is right" {
+  remembered = example().1
+  fix = memory.Fix { scrap: remembered.scraps.size, passage: remembered.scraps[0].passage }
+  body = bytes.encode(remembered) + bytes.encode(Memory { nights: 1, fixes: [fix] })
+  expect refusal(Header {}.adding(body).encode() + body) == :damaged
+}
+
 test "a word's key comes from its spelling, whatever key it was saved with" {
   (_, remembered) = example()
   var forged = copy remembered

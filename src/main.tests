@@ -306,3 +306,264 @@ test "he leaves alone a file that isn't a cart" with scenarios {
     expect read_file("diary.txt") == "Monday. It rained all day.\n"
   })
 }
+
+test "a fixed word is found, joined and said" with scenarios {
+  with_tool(() => {
+    expect_night(
+      "--scraps 0",
+      "/paste the good cofee\n/paste coffee for once\n/fix cofee coffee\nCoffee.\n/unpick\n",
+      """
+        The shops have shut. A sweeper stops his cart beside you, with 0 scraps in it.
+        Tell him about your day, or type /help.
+
+
+        (1 picked up, 1 in the cart)
+
+
+        (1 picked up, 2 in the cart)
+
+
+        (1 fixed, 2 in the cart)
+
+
+           1  the good coffee for once
+
+        (2 used, 1 of yours picked up, 1 in the cart)
+
+
+           1  the good coffee for once
+
+        It starts in scrap 1, something you pasted in:
+              [the good coffee]
+        and turns on "coffee" into scrap 2, something you pasted in:
+              [coffee for once]
+
+        He touches his cap, and wheels 1 scrap off into the dark.
+
+        """,
+    )
+  })
+}
+
+test "a fix keeps the marks around a word, and is done once" with scenarios {
+  with_tool(() => {
+    expect_night(
+      "--scraps 0",
+      "Teh bus, TEH rain! Off to Tehran.\n/paste\n(teh) end\nof teh day\n/done\n"
+        + "/fix TEH the\n/paste teh next day\n/cart\n",
+      """
+        The shops have shut. A sweeper stops his cart beside you, with 0 scraps in it.
+        Tell him about your day, or type /help.
+
+
+        "Nothing left in the cart touches on that," he says.
+        (0 used, 2 of yours picked up, 2 in the cart)
+
+
+        He holds out the shovel. Leave a blank line between scraps, and end with /done.
+
+
+        (1 picked up, 3 in the cart)
+
+
+        (2 fixed, 3 in the cart)
+
+
+        (1 picked up, 4 in the cart)
+
+
+           1  something you said: the bus, the rain!
+           2  something you said: Off to Tehran.
+           3  something you pasted in: (the) end / of the day
+           4  something you pasted in: teh next day
+        (4 in the cart)
+
+        He touches his cap, and wheels 4 scraps off into the dark.
+
+        """,
+    )
+  })
+}
+
+test "a fix matches the very same word, and spells it as typed" with scenarios {
+  with_tool(() => {
+    expect_night(
+      "--scraps 0",
+      "/paste tom and Tom's tomato\n/paste it’s Tom.\n/fix tom Tom\n/fix it's It's\n"
+        + "/fix zither lute\n/cart\n/fix tom Sam\nTom.\n/cart\n",
+      """
+        The shops have shut. A sweeper stops his cart beside you, with 0 scraps in it.
+        Tell him about your day, or type /help.
+
+
+        (1 picked up, 1 in the cart)
+
+
+        (1 picked up, 2 in the cart)
+
+
+        (2 fixed, 2 in the cart)
+
+
+        (1 fixed, 2 in the cart)
+
+
+        (0 fixed, 2 in the cart)
+
+
+           1  something you pasted in: Tom and Tom's tomato
+           2  something you pasted in: It's Tom.
+        (2 in the cart)
+
+
+        (2 fixed, 2 in the cart)
+
+
+        "I've a little on that," he says, "but nothing that will join up."
+        (0 used, 1 of yours picked up, 3 in the cart)
+
+
+           1  something you pasted in: Sam and Tom's tomato
+           2  something you pasted in: It's Sam.
+           3  something you said: Tom.
+        (3 in the cart)
+
+        He touches his cap, and wheels 3 scraps off into the dark.
+
+        """,
+    )
+  })
+}
+
+test "a fix needs two bare words" with scenarios {
+  with_tool(() => {
+    expect_night(
+      "--scraps 0",
+      "/paste teh long road\n/fix\n/fix teh\n/fix teh the end\n/fix teh the!\n"
+        + "/fix \"teh\" the\n/fix teh *\n/fix teh this/that\n/cart\n",
+      """
+        The shops have shut. A sweeper stops his cart beside you, with 0 scraps in it.
+        Tell him about your day, or type /help.
+
+
+        (1 picked up, 1 in the cart)
+
+
+        He needs two words, such as /fix teh the.
+
+
+        He needs two words, such as /fix teh the.
+
+
+        He needs two words, such as /fix teh the.
+
+
+        He needs two words, such as /fix teh the.
+
+
+        He needs two words, such as /fix teh the.
+
+
+        He needs two words, such as /fix teh the.
+
+
+        He needs two words, such as /fix teh the.
+
+
+           1  something you pasted in: teh long road
+        (1 in the cart)
+
+        He touches his cap, and wheels 1 scrap off into the dark.
+
+        """,
+    )
+  })
+}
+
+test "a fix lasts from night to night, and leaves pages and headings alone" with scenarios {
+  with_tool(() => {
+    write_file("notes.txt", "teh old zither\n")
+    expect_night(
+      "--cart fix.cart --scraps 0 --tip notes.txt",
+      "/paste very good coffee\n/paste coffee for once\nCoffee. In teh rain.\n"
+        + "/paste rian at noon\n/fix teh the\n/poems\n",
+      """
+        The shops have shut. A sweeper stops his cart beside you, with 1 scrap in it.
+        Tell him about your day, or type /help.
+
+
+        (1 picked up, 2 in the cart)
+
+
+        (1 picked up, 3 in the cart)
+
+
+           1  very good coffee for once
+
+        (2 used, 2 of yours picked up, 3 in the cart)
+
+
+        (1 picked up, 4 in the cart)
+
+
+        (1 fixed, 4 in the cart)
+
+
+        Night 1: Coffee. In teh rain.
+           1  very good coffee for once
+
+        He touches his cap, and wheels 4 scraps off into the dark.
+
+        """,
+    )
+
+    expect_night(
+      "--cart fix.cart --scraps 0 --tip notes.txt",
+      "/fix rian rain\n/cart\nRain.\n",
+      """
+        The shops have shut. A sweeper stops his cart beside you, with 4 scraps in it.
+        He knows you. This is night 2.
+        Tell him about your day, or type /help.
+
+
+        (1 fixed, 4 in the cart)
+
+
+           1  a page of notes.txt: teh old zither
+           4  something you said: Coffee.
+           5  something you said: In the rain.
+           6  something you pasted in: rain at noon
+        (4 in the cart)
+
+
+           2  In the rain at noon
+
+        (2 used, 1 of yours picked up, 3 in the cart)
+
+        He touches his cap, and wheels 3 scraps off into the dark.
+
+        """,
+    )
+
+    expect_night(
+      "--cart fix.cart --scraps 0",
+      "/unpick 2\n",
+      """
+        The shops have shut. A sweeper stops his cart beside you, with 3 scraps in it.
+        He knows you. This is night 3.
+        Tell him about your day, or type /help.
+
+
+           2  In the rain at noon
+
+        It starts in scrap 5, something you said:
+              [In the rain].
+        and turns on "rain" into scrap 6, something you pasted in:
+              [rain at noon]
+
+        He touches his cap, and wheels 3 scraps off into the dark.
+
+        """,
+    )
+  })
+}

@@ -1,10 +1,14 @@
-// What he remembers from one night to the next. It only ever grows, so it can be kept a part at a
-// time.
+// What he remembers from one night to the next. It's kept a part at a time, and each part has
+// what's new, and any older scraps that were fixed.
 import bytes { Bytes }
 import ./cart { Line, Scrap }
+import ./text { Passage }
 
 // What he was told on a night, and the positions in the cart of the lines that he answered with.
 pub data Poem { night: Size, told: Text, start: Size, end: Size }
+
+// The position of a scrap from an earlier part, and what it now says.
+pub data Fix { scrap: Size, passage: Passage }
 
 // All that he remembers, or a part that follows on from the rest. Nothing in it has been checked.
 pub data Memory {
@@ -12,26 +16,45 @@ pub data Memory {
   scraps: List<Scrap> = [],
   lines: List<Line> = [],
   poems: List<Poem> = [],
+  fixes: List<Fix> = [],  // Only a part has any.
 }
 
 pub Memory is Bytes { is_saved = true }
 
 // How far a memory goes.
-pub data Extent { nights: Size = 0, scraps: Size = 0, lines: Size = 0, poems: Size = 0 }
+pub data Extent {
+  nights: Size = 0,
+  scraps: Size = 0,
+  lines: Size = 0,
+  poems: Size = 0,
+  fixes: Size = 0,  // how many times a scrap has been fixed tonight
+}
 
 pub fn Memory.extent(self) -> Extent {
   Extent { nights: @nights, scraps: @scraps.size, lines: @lines.size, poems: @poems.size }
 }
 
-pub fn Memory.add(edit self, take part: Memory) {
-  claim @nights == (old part).nights and @scraps == old @scraps + (old part).scraps
-  claim @lines == old @lines + (old part).lines and @poems == old @poems + (old part).poems
+// Returns false if the part fixes a scrap that isn't there.
+pub fn Memory.add(edit self, take part: Memory) -> Bool {
+  claim result == every fix in (old part).fixes { fix.scrap < old @scraps.size }
+  claim if result {
+    @nights == (old part).nights
+      and @scraps == with_fixes(old @scraps, (old part).fixes) + (old part).scraps
+      and @lines == old @lines + (old part).lines
+      and @poems == old @poems + (old part).poems
+  }
 
-  Memory { nights, scraps, lines, poems } = take part
+  Memory { nights, scraps, lines, poems, fixes } = take part
+  for fix in take fixes {
+    edit scrap = @scraps.get(fix.scrap) else return false
+    scrap.passage = fix.passage
+  }
+
   @nights = nights
   @scraps.append(scraps)
   @lines.append(lines)
   @poems.append(poems)
+  true
 }
 
 // Returns true if each line is in just one poem, and the poems are in the order of their nights.
@@ -60,4 +83,13 @@ pub spec fn is_history(poems: [Poem], lines: Int, nights: Int) -> Bool {
     and every at in 1..poems.size {
       poems[at].start == poems[at - 1].end and poems[at].night >= poems[at - 1].night
     }
+}
+
+// Each scrap says what its latest fix does, if it has one.
+pub spec fn with_fixes(scraps: [Scrap], fixes: [Fix]) -> [Scrap] {
+  last = fixes.last() else return scraps
+  before = with_fixes(scraps, fixes[..fixes.size - 1])
+  range_list(0, before.size).map(at => {
+    if at == last.scrap { Scrap { ..before[at], passage: last.passage } } else { before[at] }
+  })
 }

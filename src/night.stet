@@ -1,7 +1,7 @@
 // One night's conversation. It takes a line that was typed, and returns the lines to print.
 import unicode
 import ./cart { Cart, Scrap, has_fallen_in, keeps_the_rules }
-import ./memory { Extent, Memory, Poem }
+import ./memory { Extent, Fix, Memory, Poem }
 import ./poet
 import ./show
 import ./street { Street }
@@ -9,13 +9,14 @@ import ./subject { Subject }
 import ./text { Passage }
 
 const help: List<Text> = [
-  "/unpick N    show where line N came from, or the last line if there's no N",
-  "/poems N     show the poems of night N, or all of them if there's no N",
-  "/paste TEXT  give him a scrap",
-  "/paste       give him several, with a blank line between them and /done after the last",
-  "/sweep       have him gather {scraps_per_sweep} more from the street",
-  "/cart        list what's in the cart",
-  "/quit        say good night",
+  "/unpick N     show where line N came from, or the last line if there's no N",
+  "/poems N      show the poems of night N, or all of them if there's no N",
+  "/paste TEXT   give him a scrap",
+  "/paste        give him several, with a blank line between them and /done after the last",
+  "/fix OLD NEW  put NEW in place of OLD in the unused scraps that you said or pasted",
+  "/sweep        have him gather {scraps_per_sweep} more from the street",
+  "/cart         list what's in the cart",
+  "/quit         say good night",
   "Type anything else to tell him about your day.",
 ]
 
@@ -24,6 +25,7 @@ const later_litter = 100
 const scraps_per_sweep = 100
 const nothing_relevant = "\"Nothing left in the cart touches on that,\" he says."
 const nothing_joins = "\"I've a little on that,\" he says, \"but nothing that will join up.\""
+const needs_two_words = "He needs two words, such as /fix teh the."
 
 // A text file that's tipped into the cart.
 pub data Paper { file_name: Text, lines: List<Text> }
@@ -33,12 +35,16 @@ pub type Night {
   street: Street,
   number: Size,
   poems: List<Poem>,
+  fixed: List<Size> = [],       // the position of each scrap, each time that it was fixed tonight
   pasting: List<Text>? = none,  // the lines since /paste, until /done
   pub readonly is_over: Bool = false,
 }
-  // Nothing that's typed can change a scrap or a line, so a line always unpicks the same way.
+  // Nothing that's typed can change a line or a used scrap, so a line always unpicks the same way.
+  // A scrap keeps its number and its source, and changes only if it may be fixed and is noted.
   claim every method {
-    (old @cart.scraps).is_prefix_of(@cart.scraps) and (old @cart.lines).is_prefix_of(@cart.lines)
+    (old @cart.lines).is_prefix_of(@cart.lines)
+      and (old @fixed).is_prefix_of(@fixed)
+      and differs_only_at(@fixed[old @fixed.size..], old @cart, @cart)
   }
   claim every method { (old @poems).is_prefix_of(@poems) and @number == old @number }
   // Every line is in just one poem.
@@ -61,7 +67,7 @@ pub fn Night.after(take past: Memory, seed: u64, litter: Size?) -> Night? {
 
   claim (result is not none) == (is_lawful(old past) and (old past).nights < 1 << 56)
 
-  Memory { nights, scraps, lines, poems } = take past
+  Memory { nights, scraps, lines, poems, .. } = take past
   if not memory.are_in_order(poems, lines.size, nights) { return none }
 
   cart = try Cart.restore(scraps, lines)
@@ -71,7 +77,13 @@ pub fn Night.after(take past: Memory, seed: u64, litter: Size?) -> Night? {
 }
 
 pub fn Night.extent(self) -> Extent {
-  Extent { nights: @number, scraps: @cart.scraps.size, lines: @cart.lines.size, poems: @poems.size }
+  Extent {
+    nights: @number,
+    scraps: @cart.scraps.size,
+    lines: @cart.lines.size,
+    poems: @poems.size,
+    fixes: @fixed.size,
+  }
 }
 
 // Returns the part of his memory that comes after an earlier extent.
@@ -85,6 +97,9 @@ pub fn Night.memory_since(self, earlier: Extent) -> Memory {
     scraps: @cart.scraps[earlier.scraps..],
     lines: @cart.lines[earlier.lines..],
     poems: @poems[earlier.poems..],
+    fixes: @fixed[earlier.fixes..]
+      .filter(scrap => scrap < earlier.scraps)
+      .map(scrap => Fix { scrap, passage: @cart.scraps[scrap].passage }),
   }
 }
 
@@ -175,6 +190,8 @@ fn Night.obey(edit self, command: [Str]) -> List<Text> {
       ["He holds out the shovel. Leave a blank line between scraps, and end with /done."]
     }
     ["/paste", ..] => @paste([command[1..].join(" ")])
+    ["/fix", wrong, right] => @fix(wrong, right)
+    ["/fix", ..] => [needs_two_words]
     ["/sweep"] => {
       @sweep(scraps_per_sweep)
       ["He sweeps another street. ({scraps_per_sweep} picked up, {@cart.remaining()} in the cart)"]
@@ -258,6 +275,14 @@ fn Night.paste(edit self, lines: [Text]) -> List<Text> {
   ["({picked_up} picked up, {@cart.remaining()} in the cart)"]
 }
 
+fn Night.fix(edit self, wrong: Str, right: Str) -> List<Text> {
+  wrong_word = text.read_word(wrong) else return [needs_two_words]
+  right_word = text.read_word(right) else return [needs_two_words]
+  fixed = @cart.fix(wrong_word, right_word)
+  @fixed.extend(fixed)
+  ["({fixed.size} fixed, {@cart.remaining()} in the cart)"]
+}
+
 fn Night.sweep(edit self, scraps: Size) {
   claim @cart.scraps.size == old @cart.scraps.size + scraps and @cart.lines == old @cart.lines
 
@@ -270,6 +295,15 @@ fn Night.stock(self) -> Text { @cart.remaining().with_noun("scrap", "scraps") }
 pub proof fn Night.can_be_followed(self) { claim is_lawful(@memory_since(Extent {})) }
 
 // The terms that the claims use.
+
+// Every scrap is in its old place, from its old source. Any that has changed is one of these, and
+// could be fixed.
+spec fn differs_only_at(fixed: [Size], before: Cart, after: Cart) -> Bool {
+  before.scraps.size <= after.scraps.size and every at, scrap in before.scraps {
+    after.scraps[at] == scrap
+      or (fixed.has(at) and before.may_fix(at) and after.scraps[at].source == scrap.source)
+  }
+}
 
 // From that position on, no scrap has the same words as a page before it.
 spec fn repeats_no_page(scraps: [Scrap], from: Size) -> Bool {

@@ -136,7 +136,7 @@ test "he understands every command that /help lists" {
     .lines()
     .filter(line => line.starts_with("/"))
     .map(line => Text(line.cut_text("  ").0))
-  expect commands.size == 7
+  expect commands.size == 8
   for command in commands {
     var fresh = Night(1, 0)
     expect not fresh.reply(command).contains("doesn't follow")
@@ -351,7 +351,7 @@ test "the parts of his memory add up to all of it" {
   var night = Night(1, 3), kept = Memory {}
   for typed in ["/paste in the rain", "/paste rain at noon", "Rain.", "/poems", "/sweep", "Bus."] {
     _ = night.hear(typed)
-    kept.add(night.memory_since(kept.extent()))
+    expect kept.add(night.memory_since(kept.extent()))
     expect kept == night.memory_since(Extent {}) and kept.extent() == night.extent()
   }
 }
