@@ -1,4 +1,5 @@
 // These tests run the real main on a simulated machine, where things go wrong.
+import codec
 import server/scenarios {
   CommandResult, HostProcess, becomes_true, main_host, power_loss, read_file, read_file_bytes,
   remove_file, run_command, set_disk_fault, start_command, write_file,
@@ -184,5 +185,50 @@ test "of runs that start together on a new cart, each has a night of its own or 
     expect nights.size >= 1 and runs.all(run => run.exit_code == 0 or run == refusal)
     expect visit("").contains("This is night {nights.size + 1}.")
     expect_remembered(nights.flat_map(run => numbered_lines(run.stdout)))
+  })
+}
+
+test "a fix that he has answered outlasts a kill or a power cut" with scenarios {
+  with_tool(() => {
+    _ = visit("/paste teh end")
+    sweeper = start_command(on_cart)
+    sweeper.type_text("/fix teh the\n")
+    expect becomes_true(1s, () => sweeper.stdout().contains("(1 fixed, 1 in the cart)"))
+    if each(true, false) { sweeper.signal(:kill) } else { power_loss() }
+
+    expect visit("/cart").contains("   1  something you pasted in: the end\n")
+  })
+}
+
+test "whatever fails, a fix is kept whole or not at all, and is kept if he answered"
+    with scenarios {
+  with_tool(() => {
+    _ = visit("/paste teh end\n/paste in teh rain")
+    interrupted = simulate(() => run_command(on_cart, input: "/fix teh the\n"))
+    power_loss()
+    next = visit("/cart")
+    is_kept = next.contains(": the end\n") and next.contains(": in the rain\n")
+    is_lost = next.contains(": teh end\n") and next.contains(": in teh rain\n")
+    expect is_kept or (is_lost and not interrupted.stdout.contains("fixed"))
+  })
+}
+
+// Written before he could fix words. It has one line, and "Coffee, teh end." is in the cart.
+const older_cart = """
+  VGhlIG5pZ2h0IHN3ZWVwZXIncyBjYXJ0LCBmb3JtYXQgMQofAQAAAAAAAKD0jPMAvfSeK4SEEVwZ2Mci62BgYAGEhBFcGdjH
+  IuuhAhcyi47AFiuCIy899kBjY0N0aGVBIABjRGdvb2RBIABjRmNvZmZlZUAAYGABhIQRXBnYxyLroQIXMouOwBYrgiMvPfZA
+  Y2NGY29mZmVlQSAAY0Nmb3JBIABjRG9uY2VAAGBgAYSEEVwZ2Mci66ECFzKLjsCgM4IjLz32QGNjRkNvZmZlZUIsIABjQ3Rl
+  aEEgAGNDZW5kQS4BoQQkH/Rhv3kYngEAAVBDb2ZmZWUsIHRlaCBlbmQuoQKqeVqng/RhSWo99gAAY2NDdGhlQSAAY0Rnb29k
+  QSAAY0Zjb2ZmZWVAAIP0YUlqPfYAAWNjRmNvZmZlZUEgAGNDZm9yQSAAY0RvbmNlQAAB
+  """
+
+test "a cart from before /fix opens, and can be fixed" with scenarios {
+  with_tool(() => {
+    write_file("my.cart", codec.from_base64(older_cart) else panic("not base64"))
+    expect visit("/fix teh the").contains("(1 fixed, 1 in the cart)")
+
+    next = visit("/cart\n/poems")
+    expect next.contains("   3  something you said: Coffee, the end.\n")
+    expect next.contains("Night 1: Coffee, teh end.\n   1  the good coffee for once\n")
   })
 }

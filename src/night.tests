@@ -355,3 +355,41 @@ test "the parts of his memory add up to all of it" {
     expect kept == night.memory_since(Extent {}) and kept.extent() == night.extent()
   }
 }
+
+test "fixes reach his memory in order, however many lines go between saves" {
+  var night = Night(1, 0), kept = Memory {}, extent = Extent {}
+  typed = ["/paste a b", "/fix a x", "/fix b a", "/paste a c", "/fix a b", "/fix x a", "/fix c C"]
+  lines_per_save = each(1..=7)
+  for lines in typed.chunks(lines_per_save) {
+    for line in lines { _ = night.hear(line) }
+
+    expect kept.add(night.memory_since(extent)) and kept == night.memory_since(Extent {})
+    extent = night.extent()
+  }
+
+  expect kept.scraps.map(scrap => scrap.passage.writing()) == ["a b", "b C"]
+}
+
+test "a fix doesn't count a used scrap, or change how its line is shown or unpicked" {
+  var night = Night(1, 0)
+  _ = night.reply_from(["Tom: in teh rain", "rain at noon", "teh Tom"], "Rain.")
+  (poems, unpicked) = (night.reply("/poems"), night.reply("/unpick 1"))
+  expect unpicked.contains("Tom: [in teh rain]")
+  expect night.reply(each("/fix teh the", "/fix tom Sam")) == "(1 fixed, 2 in the cart)"
+  expect night.reply("/poems") == poems and night.reply("/unpick 1") == unpicked
+}
+
+test "a fix doesn't bring back three words that he has said" {
+  var night = Night(1, 0)
+  _ = night.reply_from(["the good coffee", "coffee for once"], "Coffee.")
+  expect night.reply_from(["teh good coffee", "coffee at noon"], "/fix teh the")
+    == "(1 fixed, 3 in the cart)"
+  expect night.reply("Coffee.") == no_poem(nothing_joins, left: 4)
+}
+
+test "a fix is only text during a paste" {
+  var night = Night(1, 0)
+  for line in ["/paste teh end", "/paste", "/fix teh the", "/done"] { _ = night.hear(line) }
+
+  expect night.cart.scraps.map(scrap => scrap.passage.writing()) == ["teh end", "/fix teh the"]
+}

@@ -52,3 +52,9 @@ grep -q 'with 100,000 scraps' out || fail "a large cart didn't come back as it w
 seq 1000 | sed 's|^|/paste scrap |' | timeout 50 "$PROGRAM" --cart large.cart --scraps 0 > out ||
   fail "a large cart was slow to keep"
 grep -q 'wheels 101,000 scraps' out || fail "a large cart didn't take more"
+printf '%s\n' '/fix scrap rag' '/fix rain snow' |
+  timeout 10 "$PROGRAM" --cart large.cart --scraps 0 > out || fail "a large cart was slow to fix"
+grep -qF '(1000 fixed, 101000 in the cart)' out && grep -qF '(0 fixed, 101000 in the cart)' out ||
+  fail "the wrong scraps of a large cart were fixed"
+echo /cart | "$PROGRAM" --cart large.cart --scraps 0 > out
+[ "$(grep -c 'pasted in: rag ' out)" = 1000 ] || fail "a large cart lost a fix"
