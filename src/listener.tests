@@ -1,7 +1,7 @@
 // Sits beside the sweeper, and checks the rules against nothing but what's typed and printed. It
 // shares no code with him, so it has its own idea of words and of what touches on what.
 import unicode
-import ./memory { Extent }
+import ./memory { Extent, Memory }
 import ./night { Night }
 
 // The words that go together, for all that these tests tell him about. A form is listed too if
@@ -46,6 +46,7 @@ data Scrap { kind: Text, writing: Text, words: List<Text> }
 
 pub type Listener {
   night: Night,
+  kept: Memory = Memory {},  // the earlier nights, which were saved a part at a time
   nights: Int = 1,
   scraps: List<Scrap> = [],
   used: Set<Int> = Set(),
@@ -64,8 +65,8 @@ pub fn Listener.new(seed: u64 = 0, litter: Size = 0) -> Listener {
 // Says good night, and comes back the next. The listener forgets nothing, and nor should he.
 pub fn Listener.come_back(edit self, seed: u64 = 0, litter: Size = 0) {
   @say_good_night()
-  past = @night.memory_since(Extent {})
-  @night = Night.after(past, seed, litter) else panic("he refused his own memory")
+  expect @kept.add(@night.memory_since(@kept.extent())) and @kept == @night.memory_since(Extent {})
+  @night = Night.after(@kept, seed, litter) else panic("he refused his own memory")
   @nights += 1
   @note_litter(litter)
   expect @night.greeting()[0].contains("with {@remaining()} scrap")
@@ -115,6 +116,29 @@ pub fn Listener.paste_several(edit self, paragraphs: [List<Text>]) {
 
   tally = "({@scraps.size - before} picked up, {@remaining()} in the cart)"
   expect @night.hear("/done") == ["", tally, ""]
+}
+
+pub fn Listener.fix(edit self, wrong: Str, right: Str) {
+  var count = 0
+  for at, edit scrap in @scraps {
+    is_mine = scrap.kind is "something you said" | "something you pasted in"
+    if not is_mine or @used.has(at) or not scrap.words.has(words_in(wrong)[0]) { continue }
+
+    scrap.writing = with_word_replaced(scrap.writing, wrong, right)
+    scrap.words = words_in(scrap.writing)
+    count += 1
+  }
+
+  tally = "({count} fixed, {@remaining()} in the cart)"
+  expect @night.hear("/fix {wrong} {right}") == ["", tally, ""]
+}
+
+fn with_word_replaced(writing: Str, wrong: Str, right: Str) -> Text {
+  writing.char_list()
+    .chunks_by(char => words_in("{char}").is_empty())
+    .map(run => Text.from_chars(run))
+    .map(run => if words_in(run) == words_in(wrong) { Text(right) } else { run })
+    .join("")
 }
 
 pub fn Listener.look_in_cart(edit self) {

@@ -5,18 +5,19 @@ import ./listener { Listener }
 
 // With so few words, scraps often share words and stretches.
 type Token = rain | cat | zither | the | of
-type Step = paste(Token, List<Token>) | say(Token, List<Token>) | come_back
+type Step = paste(Token, List<Token>) | say(Token, List<Token>) | fix(Token, Token) | come_back
+
+fn spell(tokens: [Token]) -> Text { tokens.map(token => Text(token.name)).join(" ") }
 
 fn play(steps: [Step]) -> Listener {
   var listener = Listener()
   for step in steps {
-    :paste(first, rest) | :say(first, rest) = step else {
-      listener.come_back()
-      continue
+    match step {
+      :paste(first, rest) => listener.paste(spell([first] + rest))
+      :say(first, rest) => listener.say([spell([first] + rest)])
+      :fix(wrong, right) => listener.fix(wrong.name, right.name)
+      :come_back => listener.come_back()
     }
-
-    writing = ([first] + rest).map(token => Text(token.name)).join(" ")
-    if step is :say(_, _) { listener.say([writing]) } else { listener.paste(writing) }
   }
 
   listener.say_good_night()
@@ -59,17 +60,21 @@ const wrappings: List<(Text, Text)> = [
 
 fn pick<T: Copy>(choices: [T], edit rng: random.Rng) -> T { choices[rng.below(choices.size)] }
 
+fn any_word(edit rng: random.Rng) -> Text {
+  word = pick(vocabulary.words().list(), edit rng)
+  match rng.below(6) {
+    0 => unicode.upper(word)
+    1 => word[..1].upper_ascii() + word[1..]
+    else => Text(word)
+  }
+}
+
 fn phrase(edit rng: random.Rng) -> Text {
   var writing = ""
   for at in 0..rng.between(1, 8) {
     if at > 0 { writing.add(pick(gaps, edit rng)) }
 
-    word = pick(vocabulary.words().list(), edit rng)
-    writing.add(match rng.below(6) {
-      0 => unicode.upper(word)
-      1 => word[..1].upper_ascii() + word[1..]
-      else => Text(word)
-    })
+    writing.add(any_word(edit rng))
   }
 
   writing
@@ -102,6 +107,7 @@ fn play_at_random(seed: u64, steps: Size, litter: Size = 0, nights: Size = 1) ->
   for step in 0..steps * nights {
     if step > 0 and step % steps == 0 { listener.come_back(seed, litter) }
     if litter > 0 and rng.chance(0.1) { listener.sweep() }
+    if rng.chance(0.3) { listener.fix(any_word(edit rng), any_word(edit rng)) }
 
     match rng.below(10) {
       0..=4 => listener.say(sentences(edit rng))
