@@ -120,6 +120,11 @@ pub fn Cart.fix(edit self, wrong: Word, right: Word) -> List<Size> {
 
   var fixed = List<Size>()
   for at in 0..@scraps.size {
+    invariant fixed == range_list(0, at).filter(scrap => needs_fix(old self, scrap, wrong))
+    invariant @scraps.size == old @scraps.size
+    invariant every later in at..@scraps.size { @scraps[later] == (old @scraps)[later] }
+    invariant every done in 0..at { is_fixed_at(done, old self, @scraps[done], wrong, right) }
+
     if @used.has(at) or @scraps[at].source is not :pasted | :yours { continue }
 
     if @scraps[at].passage.words.any(word => word.key == wrong.key) {
@@ -319,14 +324,14 @@ spec fn needs_fix(cart: Cart, scrap: Int, wrong: Word) -> Bool {
 pub spec fn is_fixed(before: Cart, after: Cart, wrong: Word, right: Word) -> Bool {
   after.lines == before.lines
     and after.scraps.size == before.scraps.size
-    and every at, scrap in before.scraps {
-      if needs_fix(before, at, wrong) {
-        after.scraps[at].source == scrap.source
-          and text.is_respelled(scrap.passage, after.scraps[at].passage, wrong, right)
-      } else {
-        after.scraps[at] == scrap
-      }
-    }
+    and every at, scrap in after.scraps { is_fixed_at(at, before, scrap, wrong, right) }
+}
+
+spec fn is_fixed_at(at: Int, before: Cart, now: Scrap, wrong: Word, right: Word) -> Bool {
+  was = before.scraps.get(at) else return false
+  if not needs_fix(before, at, wrong) { return now == was }
+
+  now.source == was.source and text.is_respelled(was.passage, now.passage, wrong, right)
 }
 
 // The whole head, and then the tail from just after its first word, which the head has ended on.

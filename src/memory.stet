@@ -42,6 +42,7 @@ pub fn Memory.add(edit self, take part: Memory) -> Bool {
       and @scraps == with_fixes(old @scraps, (old part).fixes) + (old part).scraps
       and @lines == old @lines + (old part).lines
       and @poems == old @poems + (old part).poems
+      and @fixes == old @fixes
   }
 
   Memory { nights, scraps, lines, poems, fixes } = take part
@@ -87,6 +88,16 @@ pub spec fn is_history(poems: [Poem], lines: Int, nights: Int) -> Bool {
 
 // Each scrap says what its latest fix does, if it has one.
 pub spec fn with_fixes(scraps: [Scrap], fixes: [Fix]) -> [Scrap] {
+  claim result.size == scraps.size
+  claim every at, scrap in scraps {
+    result[at].source == scrap.source
+      and if any fix in fixes { fix.scrap == at } {
+        any fix in fixes { fix.scrap == at and fix.passage == result[at].passage }
+      } else {
+        result[at] == scrap
+      }
+  }
+
   last = fixes.last() else return scraps
   before = with_fixes(scraps, fixes[..fixes.size - 1])
   range_list(0, before.size).map(at => {

@@ -1,6 +1,6 @@
 // One night's conversation. It takes a line that was typed, and returns the lines to print.
 import unicode
-import ./cart { Cart, Scrap, has_fallen_in, keeps_the_rules }
+import ./cart { Cart, Scrap, has_fallen_in, is_fixed, keeps_the_rules, to_fix }
 import ./memory { Extent, Fix, Memory, Poem }
 import ./poet
 import ./show
@@ -92,6 +92,15 @@ pub fn Night.memory_since(self, earlier: Extent) -> Memory {
   claim @cart.lines[..earlier.lines] + result.lines == @cart.lines
   claim @poems[..earlier.poems] + result.poems == @poems
 
+  // It has what each older scrap now says, if that has been fixed since.
+  claim every fix in result.fixes {
+    fix.scrap < earlier.scraps and fix.passage == @cart.scraps[fix.scrap].passage
+  }
+
+  claim every scrap in @fixed[earlier.fixes..] {
+    scrap >= earlier.scraps or any fix in result.fixes { fix.scrap == scrap }
+  }
+
   Memory {
     nights: @number,
     scraps: @cart.scraps[earlier.scraps..],
@@ -157,6 +166,10 @@ pub fn Night.hear(edit self, typed: Str) -> List<Text> {
     @cart.lines == old @cart.lines
   }
 
+  // Only /fix changes a scrap.
+  claim (old @cart.scraps).is_prefix_of(@cart.scraps)
+    or (old @pasting is none and unicode.words(said) is ["/fix", _, _])
+
   line = unicode.trim(typed)
   if line == "/quit" {
     @is_over = true
@@ -180,6 +193,8 @@ fn set_apart(reply: [Text]) -> List<Text> {
 }
 
 fn Night.obey(edit self, command: [Str]) -> List<Text> {
+  claim command is ["/fix", _, _] or (old @cart.scraps).is_prefix_of(@cart.scraps)
+
   match command {
     ["/unpick"] => @unpick(@cart.lines.size)
     ["/unpick", number] => @unpick(number.to_int())
@@ -276,6 +291,19 @@ fn Night.paste(edit self, lines: [Text]) -> List<Text> {
 }
 
 fn Night.fix(edit self, wrong: Str, right: Str) -> List<Text> {
+  claim if text.read_word(wrong) is some(from) and text.read_word(right) is some(to) {
+    is_fixed(old @cart, @cart, from, to)
+      and result.size == 1
+      and result[0]
+        == "(".bytes
+          + signed_decimal(to_fix(old @cart, from).size)
+          + " fixed, "
+          + signed_decimal(@cart.scraps.size - 2 * @cart.lines.size)
+          + " in the cart)"
+  } else {
+    identical(self, old self) and result == [needs_two_words]
+  }
+
   wrong_word = text.read_word(wrong) else return [needs_two_words]
   right_word = text.read_word(right) else return [needs_two_words]
   fixed = @cart.fix(wrong_word, right_word)
@@ -292,7 +320,21 @@ fn Night.sweep(edit self, scraps: Size) {
 fn Night.stock(self) -> Text { @cart.remaining().with_noun("scrap", "scraps") }
 
 // However a night has gone, he'll accept what he remembers of it.
-pub proof fn Night.can_be_followed(self) { claim is_lawful(@memory_since(Extent {})) }
+pub proof fn Night.can_be_followed(self) {
+  claim if @memory_since(Extent {}) returns past { is_lawful(past) }
+}
+
+// Whatever he hears, adding the part that's saved afterward brings what was kept up to date.
+pub fn Night.loses_nothing(take self, typed: Str) -> Bool {
+  claim result
+
+  var night = self, kept = night.memory_since(Extent {})
+  earlier = night.extent()
+  _ = night.hear(typed)
+  part = night.memory_since(earlier)
+  prove memory.with_fixes(kept.scraps, part.fixes) == night.cart.scraps[..earlier.scraps]
+  kept.add(part) and kept == night.memory_since(Extent {})
+}
 
 // The terms that the claims use.
 
