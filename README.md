@@ -30,6 +30,7 @@ Build it with `stet build`, and run `tmp/main`. With `tmp/main --seed 5`, type:
 | `/poems N` | see the poems of night N, or all of them if there's no N |
 | `/paste TEXT` | give him a scrap |
 | `/paste` | give him several, with a blank line between them and `/done` after the last |
+| `/fix OLD NEW` | put NEW in place of the word OLD, in the unused scraps that you said or pasted |
 | `/sweep` | have him gather 100 more from the street |
 | `/cart` | list what's in the cart |
 | `/help`, `/quit` | list these, or say good night |
@@ -43,6 +44,23 @@ A word with hyphens also touches on what its parts do, so "rain-soaked" gets a p
 part that's a small word, or has fewer than three letters, counts for nothing. Only hyphens make
 parts, so the mistyped "bus.It" and a clause of Chinese have none. He doesn't tell a word's meanings
 apart, so "I had to leave" can get a line about a garden, through "leaves".
+
+## Fixing a word
+    /paste the good cofee
+
+    (1 picked up, 301 in the cart)
+
+    /fix cofee coffee
+
+    (1 fixed, 301 in the cart)
+
+OLD matches the very same word in any capitals, so "tom" matches "TOM", but not "Tom's" or "tomato".
+NEW goes in exactly as you type it, so `/fix tom Tom` mends a capital. It reaches what you said or
+pasted on any night, and leaves his litter, tipped pages and the headings of poems alone.
+
+**A scrap that he has already used isn't fixed or counted,** because a line that you've heard always
+unpicks the same way. So the old word can still show in `/poems` and `/unpick`, but he never makes a
+new line from that scrap.
 
 ## From night to night
 With `--cart FILE` he keeps everything in FILE, and each run is the next night. Without it, nothing is
@@ -86,8 +104,9 @@ saved. Here are two nights on one cart:
        3  We were soaked to the sound of rain
        4  soap that smells of rain and after bad news
 
-**The file holds all that you told him,** pasted or tipped in, even once it's used. It isn't
-encrypted, but only you can read a file that he makes.
+**The file holds all that you told him,** pasted or tipped in, even once it's used. **It may
+still hold the old spelling of a word that you've fixed,** since a fix only adds a new copy of each
+scrap that it reaches. It isn't encrypted, but only you can read a file that he makes.
 
 He saves before he prints, so whatever you've seen is kept, even if he's killed. If he can't save, he
 says why and exits with 1. He won't start on a file that isn't a cart, is damaged, holds lines that
@@ -125,13 +144,23 @@ Of one night and the next, it's proved that:
   nights, or it has had 2^56 nights. No night leaves him with lines or poems that he'd refuse.
 - While he has a cart's file open, he prints nothing until a call to save has succeeded. That the file
   then holds his memory, and gives it back, is only tested.
+- Whatever you type, the part of his memory that's to be saved for it, added to what came before, is
+  all that he now remembers, with any fix in place.
 - Every line is in just one poem, and no poem changes afterward. A poem's lines are shown as he said
   them.
 - No paragraph is tipped in that has the same words as one that was tipped before.
 
+Of `/fix`, it's proved that:
+- Given two words, he puts NEW, as you typed it, in place of every OLD in the unused scraps that you
+  said or pasted. The counts in his answer are right.
+- It changes no other word, no punctuation or line break, and no other scrap. Every scrap keeps its
+  number and where it came from.
+- If he doesn't take OLD or NEW as one word, he changes nothing, and says so. That he takes just the
+  bare words is only tested.
+
 It's also proved that:
-- A scrap leaves the cart when a line uses it, and only then. No command uses one up, and nothing
-  changes a scrap or a line afterward.
+- A scrap leaves the cart when a line uses it, and only then. No command uses one up. Nothing changes a
+  line or a used scrap, and nothing that you type but `/fix` changes any scrap.
 - Any line can be unpicked, which names its two scraps and brackets the very pieces that he said.
 - The list for `/cart` has one row for each unused scrap, in order.
 - Splitting text into words adds, loses and moves nothing, once the text has been tidied. Whether
@@ -146,18 +175,20 @@ to be printed.
   letters, and the stems, small words and topics.
 - Which line he picks, how it sounds, that a piece has at most nine words, and how many lines follow
   the first.
-- Understanding commands, such as the number after `/unpick`, and cutting a paste into scraps.
+- Understanding commands, such as the number after `/unpick` or the words after `/fix`, and
+  cutting a paste into scraps.
 - That your sentences keep their punctuation as they fall in.
 - The text around the brackets of `/unpick`, and that they can be told from a scrap's own.
 - The text of each row of `/cart`, and the other messages.
 - Which poems `/poems` lists, and their headings.
 - Cutting a tipped file into scraps, naming them, and that every new paragraph falls in.
 - The cart's file: that it reads back as it was saved, that damage is noticed, and that it's private
-  and open in one run at a time. A simulation kills him, cuts the power and fails the disk as he saves.
-  It's assumed that a disk writes the 52 bytes of the file's header whole or not at all.
+  and open in one run at a time. A simulation kills him, cuts the power and fails the disk as he saves
+  a poem or a fix. It's assumed that a disk writes the 52 bytes of the file's header whole or not
+  at all.
 - The generated litter, reading and printing at the terminal, and speed on a large paste or cart.
 
 Generated nights are checked against the rules from nothing but what's typed and printed. They have
-punctuation, capitals, hyphens, word forms, topics, pastes of several lines, `/sweep`, `/cart` and the
-litter, and some run to a week on one cart. Each answer is set beside a search of every pair of
+punctuation, capitals, hyphens, word forms, topics, pastes of several lines, `/sweep`, `/cart`, `/fix`
+and the litter, and some run to a week on one cart. Each answer is set beside a search of every pair of
 three-word pieces.
