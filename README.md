@@ -119,8 +119,18 @@ repeat the option, and it works without `--cart`. A paragraph whose words were t
 skipped, so you can tip a growing diary every night.
 
 ## What's proved
+The rules below share three gaps, which are only tested:
+- **Words.** The proofs take as given where a word ends, which spellings are the same word, and which
+  words are forms of one another. He can get those wrong: he doesn't know "TVs" for a form of "TV".
+- **Commands.** It isn't proved that typing a command runs it with the words or the number that you
+  gave, or that its answer is then printed whole and unchanged.
+- **The cart's file.** It isn't proved that a save writes all that's new, or that the file gives it
+  back. Whatever is said of earlier nights depends on both.
+
+Nor do the proofs rule out a crash, or an answer that never comes.
+
 Every line is checked before it's said. It's proved that the check passes just the lines that keep
-these rules, and that they hold for all the lines of a cart, including those of earlier nights:
+these rules, and that they hold for all the lines that he remembers, from any night:
 - Every piece is an unbroken run of at least three words from a scrap that he gathered.
 - Every line joins two different scraps, on a word that both contain.
 - No scrap is used twice. No three words in a row are said twice, in one line or in two, whether
@@ -131,52 +141,47 @@ Of his answer to whatever you tell him, it's proved that:
   has one to four lines, and all of its scraps touch on that.
 - Otherwise he uses nothing up, and gives the true reason: that no scrap in the cart touches on it,
   or that those which do won't join.
-- A scrap touches on it just when one of its words has the same stem as one of yours, or shares a
-  topic with it, and neither is a small word. On both sides, each part of three letters or more
-  between a word's hyphens counts here as a word too.
-- Each line that he prints is its first piece and then its second, with the shared word once.
+- A scrap touches on it just when he takes one of its words for a form of one of yours, or for one on
+  the same topic. Small words, such as "the", don't count. A part between hyphens counts as a word
+  too, if it has three letters or more.
+- Each line that he says is its first piece and then its second, with the shared word once.
 - Your sentences fall into the cart unused, and each of your words is in just one of them.
 - The counts after it, of scraps used, picked up and left, are right.
 
 Of one night and the next, it's proved that:
-- Given what he remembers, he begins the next night with every scrap, line and poem in its old place.
-  He refuses a memory just when its lines break the rules above, its poems don't match its lines and
-  nights, or it has had 2^56 nights. No night leaves him with lines or poems that he'd refuse.
-- While he has a cart's file open, he prints nothing until a call to save has succeeded. That the file
-  then holds his memory, and gives it back, is only tested.
-- Whatever you type, the part of his memory that's to be saved for it, added to what came before, is
-  all that he now remembers, with any fix in place.
+- He begins a night with every scrap, line and poem that he remembers in its old place. He refuses
+  to begin if those lines break the rules above, or the poems don't match them, and no night leaves
+  them that way.
+- While he has a cart's file open, he prints no answer until its save has reported success.
+- When he works out what to save for a line that you typed, he leaves out nothing that it changed.
+  The same is only tested for a night's first litter and pages, and for a paste left open at its end.
 - Every line is in just one poem, and no poem changes afterward. A poem's lines are shown as he said
   them.
-- No paragraph is tipped in that has the same words as one that was tipped before.
+- No paragraph is tipped in that has the same words as a tipped page that he remembers.
 
 Of `/fix`, it's proved that:
-- Given two words, he puts NEW, as you typed it, in place of every OLD in the unused scraps that you
-  said or pasted. The counts in his answer are right.
+- If he accepts OLD and NEW, he puts NEW, as you typed it, in place of every OLD in the unused scraps
+  that are marked as said or pasted. The counts in his answer are right.
 - It changes no other word, no punctuation or line break, and no other scrap. Every scrap keeps its
-  number and where it came from.
-- If he doesn't take OLD or NEW as one word, he changes nothing, and says so. That he takes just the
-  bare words is only tested.
+  number and where it came from. That litter and tipped pages are marked as such, and so are left
+  alone, is only tested.
+- If he refuses OLD or NEW, he changes nothing, and says so. Which words he accepts is only tested.
 
 It's also proved that:
 - A scrap leaves the cart when a line uses it, and only then. No command uses one up. Nothing changes a
   line or a used scrap, and nothing that you type but `/fix` changes any scrap.
 - Any line can be unpicked, which names its two scraps and brackets the very pieces that he said.
 - The list for `/cart` has one row for each unused scrap, in order.
-- Splitting text into words adds, loses and moves nothing, once the text has been tidied. Whether
-  two of its words count as the same depends only on how they're spelled.
-
-The proofs say nothing of a call that crashes or never ends. They stop at the lines of text that go
-to be printed.
+- Splitting text into words adds, loses and moves nothing, once its spaces and control characters
+  have been tidied. Whether two of its words count as the same depends only on how they're spelled.
 
 ## What's only tested
 - What the proofs take as given: tidying spaces and control characters, where a word or a sentence
   ends (and so that a hyphen doesn't end one), which spellings are the same word, counting a part's
-  letters, and the stems, small words and topics.
+  letters, and the forms, small words and topics.
 - Which line he picks, how it sounds, that a piece has at most nine words, and how many lines follow
   the first.
-- Understanding commands, such as the number after `/unpick` or the words after `/fix`, and
-  cutting a paste into scraps.
+- Understanding commands and passing on their answers, and cutting a paste into scraps.
 - That your sentences keep their punctuation as they fall in.
 - The text around the brackets of `/unpick`, and that they can be told from a scrap's own.
 - The text of each row of `/cart`, and the other messages.
