@@ -32,6 +32,7 @@
     alone.
 11. With `--cart`, a fix that he has answered is still there on every later night, however this one
     ended.
+12. He never loses the end of a line that I give him without telling me.
 
 ## Other rules
 - A scrap touches on what you said if it has a form of one of your words, or a word from the same
@@ -59,6 +60,8 @@
 - Lines and scraps are numbered through the cart's whole life.
 - A line that starts with `/` is a command, and never falls into the cart. During a paste it's text,
   unless it's `/done` or `/quit`.
+- The warning of a long line at a terminal comes before his answer to it, or straight away during a
+  paste. For a terminal that's tipped in, as by `--tip /dev/stdin`, it follows the greeting.
 - Control characters and bytes that aren't UTF-8 are shown as U+FFFD.
 - A generated sentence or item comes up again only after all the others of its kind have that night.
   Each night starts afresh, so the same `--seed` brings the same litter again.

@@ -45,6 +45,12 @@ part that's a small word, or has fewer than three letters, counts for nothing. O
 parts, so the mistyped "bus.It" and a clause of Chinese have none. He doesn't tell a word's meanings
 apart, so "I had to leave" can get a line about a garden, through "leaves".
 
+**At a terminal, a line holds only 4,095 bytes,** or about 750 words. That's Linux's limit, and it
+drops the rest before he sees it. So he warns you at once of any line of more than 4,000 bytes that
+its end may be lost, and takes what he got. Put a longer paragraph in a file, and `--tip` that. Files
+and piped lines have no limit. He can't tell that a line was cut off if you then rub it out to 4,000
+bytes or fewer, or if your system's limit is lower.
+
 ## Fixing a word
     /paste the good cofee
 

@@ -19,6 +19,18 @@ Options is cli.Cli {
   cart as "--cart FILE", scraps as "--scraps N", seed as "--seed N", tips as "--tip FILE"
 }
 
+// A terminal drops all after a line's first 4,095 bytes, and doesn't say so. This is a little less,
+// since Backspace may then have rubbed out some of the rest.
+const longest_safe_line = 4000
+
+const cut_off_warning: List<Text> = [
+  "",
+  "That line is very long for a terminal, so its end may be lost. --tip takes more, from a file.",
+  "",
+]
+
+fn may_be_cut_off(line: [u8]) -> Bool { line.size > longest_safe_line }
+
 fn keep_and_print(edit file: CartFile?, night: Night, lines: [Text]) {
   // With a cart's file, he prints nothing unless the save has succeeded.
   claim before Console.print(_) { old file is none or CartFile.keep returned _ }
@@ -35,6 +47,9 @@ fn read_paper(file: cli.File) -> Paper {
   Paper { file_name: printf.replace_control_chars(after_slash else before_slash), lines }
 }
 
+// A file such as /dev/stdin may be the terminal.
+fn is_device(file: cli.File) -> Bool { io.stat(file.path())?.kind is some(:char_device) }
+
 fn spend_night(options: Options) {
   claim never uses Console.print except [keep_and_print]
 
@@ -48,10 +63,20 @@ fn spend_night(options: Options) {
   var night = Night.after(past, seed, options.scraps) else fail Fault.breaks_rules
   night.tip(papers)
   keep_and_print(edit file, night, night.greeting())
+  for at, paper in papers {
+    if paper.lines.any(line => may_be_cut_off(line)) and is_device(options.tips[at]) {
+      keep_and_print(edit file, night, cut_off_warning)
+    }
+  }
 
+  is_at_terminal = Terminal.is_terminal(:input)
   var input = io.stdin()
   while not night.is_over {
     typed = input.read_line() else break
+    if is_at_terminal and may_be_cut_off(typed) {
+      keep_and_print(edit file, night, cut_off_warning)
+    }
+
     reply = night.hear(typed.utf8_lossy())
     keep_and_print(edit file, night, reply)
   }
