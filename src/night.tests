@@ -194,6 +194,31 @@ test "scraps that share only a part of a word won't join" {
   expect night.reply_from(scraps, "Rain.") == no_poem(nothing_joins, left: 4)
 }
 
+test "he doesn't cut a word at its ampersand" {
+  var night = Night(1, 0)
+  expect night.reply_from(["stayed at B&B", "B is home"], "I stayed home.")
+    == no_poem(nothing_joins, left: 3)
+  expect night.reply_from(["B&B by night"], "B&B.")
+    == one_line(1, "stayed at B&B by night", left: 3)
+  expect night.reply_from(["fish&chips for tea"], "Fish.") == no_poem(nothing_joins, left: 5)
+}
+
+test "he doesn't cut a word at a hyphen that has an apostrophe beside it" {
+  var night = Night(1, 0)
+  expect night.reply_from(["danced to rock-'n'-roll", "rock the baby"], "Rock.")
+    == no_poem(nothing_joins, left: 3)
+  expect night.reply_from(["rock-'n'-roll all night"], "Rock.")
+    == one_line(1, "danced to rock-'n'-roll all night", left: 3)
+  expect night.reply("/unpick") == """
+       1  danced to rock-'n'-roll all night
+
+    It starts in scrap 1, something you pasted in:
+          [danced to rock-'n'-roll]
+    and turns on "rock-'n'-roll" into scrap 4, something you pasted in:
+          [rock-'n'-roll all night]
+    """
+}
+
 test "three words that met across a join don't meet again, and he finds another line" {
   var night = Night(1, 0)
   expect night.reply_from(["the good coffee", "coffee for once"], "Coffee.")
@@ -392,4 +417,22 @@ test "a fix is only text during a paste" {
   for line in ["/paste teh end", "/paste", "/fix teh the", "/done"] { _ = night.hear(line) }
 
   expect night.cart.scraps.map(scrap => scrap.passage.writing()) == ["teh end", "/fix teh the"]
+}
+
+test "a fix doesn't take a part of a word" {
+  var night = Night(1, 0)
+  for scrap in ["we r in R&D", "la meva cel·la", "a U.S.-based firm, based here--based & proud"] {
+    _ = night.hear("/paste {scrap}")
+  }
+
+  for words in ["r are", "la una", "based born", "r&d sales"] {
+    expect night.reply("/fix {words}") == "(1 fixed, 3 in the cart)"
+  }
+
+  expect night.reply("/cart") == """
+       1  something you pasted in: we are in sales
+       2  something you pasted in: una meva cel·la
+       3  something you pasted in: a U.S.-based firm, born here--born & proud
+    (3 in the cart)
+    """
 }
