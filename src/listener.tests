@@ -22,6 +22,8 @@ const families: List<Text> = [
   "ox",
   "of-the-ox",
   "naïveté",
+  "cel·la",
+  "la",
 ]
 
 const forms = families.map(family => Set.of(family.words().list().flat_map(forms_of)))
@@ -32,7 +34,8 @@ fn forms_of(word: Str) -> List<Text> {
 
 // A small word is in no family, so it needn't be left out here.
 fn is_in_family(word: Str, family: Set<Text>) -> Bool {
-  family.has(word) or word.split('-').any(part => part.char_count() >= 3 and family.has(part))
+  parts = word.replace("&", "-").replace("'-", "-").replace("-'", "-")
+  family.has(word) or parts.split('-').any(part => part.char_count() >= 3 and family.has(part))
 }
 
 fn words_in(writing: Str) -> List<Text> {

@@ -36,6 +36,10 @@ test "a word with hyphens counts as itself and as each part, whichever side it's
     ("e-bike", "car", Touch.related),
     ("to-do", "to-dos", Touch.named),
     ("mi-été", "été", Touch.named),
+    ("rock-'n'-roll", "rolling", Touch.named),
+    ("dogs'-home", "dog", Touch.named),
+    ("shoot-'em-up", "shot", Touch.named),
+    ("U.S.A.-based", "U.S.A", Touch.named),
   )
 
   typed = compound.replace("-", hyphen)
@@ -58,14 +62,29 @@ test "a part counts for nothing if it's small or has fewer than three letters" {
   expect touches(compound, other) == [:unrelated] and touches(other, compound) == [:unrelated]
 }
 
+test "an ampersand makes parts as a hyphen does" {
+  (compound, other, touch) = each(
+    ("fish&chips", "fish", Touch.named),
+    ("fish&chips", "chip", Touch.named),
+    ("fish&chips", "sea", Touch.related),
+    ("salt&pepper-pot", "pepper", Touch.named),
+    ("B&B", "B&Bs", Touch.named),
+    ("B&B", "B", Touch.unrelated),
+    ("even&odd", "evening", Touch.unrelated),
+  )
+
+  expect touches(compound, other) == [touch] and touches(other, compound) == [touch]
+}
+
 test "a short word still counts when it's whole" {
   expect touches("ox tv 100", "ox cinema 100") == [:named, :related, :named]
 }
 
-test "only hyphens make parts" {
+test "only hyphens and ampersands make parts" {
   (word, part) = each(
     ("bus.It", "bus"),
     ("o'clock", "clock"),
+    ("pel·lícula", "pel"),
     ("car\u{ad}pet", "pet"),
     ("今天下大雨我很难过", "下大雨"),
   )

@@ -11,6 +11,36 @@ test "punctuation parts words, unless it's in the middle of one" {
   expect keys("").is_empty() and keys(" ... ❤️ ").is_empty()
 }
 
+const sample_marks: List<Text> = ["", "-", "\u{2011}", "'", "’", ".", "&", "·", "!", " ", "\n"]
+
+// Every run of one to four of those marks.
+fn runs_of_marks() -> List<Text> {
+  pairs = sample_marks.flat_map(first => sample_marks.map(second => first + second))
+  Set.of(pairs.flat_map(first => pairs.map(second => first + second)))
+    .keys()
+    .filter(run => run != "")
+}
+
+fn holds_a_word_together(run: Str) -> Bool {
+  marks = run.replace("’", "'").replace("\u{2011}", "-")
+  beside_hyphen = marks.split('-').list()
+  marks is "'" | "." | "&" | "·"
+    or (beside_hyphen.size == 2 and beside_hyphen.all(side => side is "" | "'" | "."))
+}
+
+test "letters or digits are one word just when the marks between them hold it together" {
+  (before, after) = (each("rock", "é", "7"), each("Roll", "雨", "7"))
+  for run in runs_of_marks() {
+    writing = "{before}{run}{after}"
+    wanted: List<Text> = if holds_a_word_together(run) { [writing] } else { [before, after] }
+    expect read(writing).words.map(word => word.spelling) == wanted
+  }
+}
+
+test "marks before or after a word are no part of it" {
+  for run in runs_of_marks() { expect keys("{run}rain{run}") == ["rain"] }
+}
+
 test "a word is the same whatever its capitals, its apostrophe or how its accent was typed" {
   expect keys("CAFÉ don’t") == keys("cafe\u{301} Don't")
   expect keys("café") != keys("cafe")
@@ -18,7 +48,7 @@ test "a word is the same whatever its capitals, its apostrophe or how its accent
 }
 
 test "no invisible character changes which words there are, wherever it falls" {
-  chars = "Don't, 6:15 half-price cafe\u{301}".char_list()
+  chars = "Don't, 6:15 half-price cafe\u{301} B&B U.S.-'n'-cel·la".char_list()
   expected = keys(Text.from_chars(chars))
   ranges = unicode.property_ranges("Default_Ignorable_Code_Point") else panic("no such property")
   for range in ranges.chunks(2) {
