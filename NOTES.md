@@ -20,8 +20,8 @@
    while one does. He says that nothing will join up only when these rules allow no line.
 6. Any line can be unpicked, and shows the scraps that it really came from. Every line that I've seen
    is there on every later night of its cart, and unpicks the same way.
-7. He never cuts a word at its hyphen, or turns on a part of one. It's one word in joins, in
-   stretches, in a piece's length and in `/unpick`.
+7. Neither a line of his nor a fix takes just a part of a word, so he never cuts one at its hyphen, or
+   turns on a part of one. It's one word in joins, in stretches, in a piece's length and in `/unpick`.
 8. With `--cart`, whatever he has printed is already kept, even if he's killed straight afterward, and
    the cart always opens again. Only an unfinished paste may be lost. If he can't save, he prints no
    answer, gives the reason on standard error, and exits with 1.
@@ -38,11 +38,11 @@
 - A scrap touches on what you said if it has a form of one of your words, or a word from the same
   paragraph of words/topics.txt. Small words, such as "the" and "today", don't count, though a line
   can turn on one. Nor do their forms, such as "today's". Only English has forms and topics.
-- A word with hyphens, yours or a scrap's, counts as itself and as each part between them, with that
-  part's forms and topics. A part counts for nothing if it's a small word or has fewer than three
-  letters. Digits aren't letters, so "100-metre" doesn't touch on "100".
-- Only hyphens make parts: "-", U+2010 and U+2011. A soft hyphen is an invisible character, and makes
-  none.
+- A word with hyphens or "&", yours or a scrap's, counts as itself and as each part between them, with
+  that part's forms and topics. A part counts for nothing if it's a small word or has fewer than three
+  letters. Digits aren't letters, so "100-metre" doesn't touch on "100". An apostrophe or a period
+  beside a hyphen is in neither part, so "dogs'-home" touches on "dog".
+- The hyphens are "-", U+2010 and U+2011. A soft hyphen is an invisible character, and makes no parts.
 - He doesn't tell a word's meanings apart, so "I had to leave" touches on gardens, through "leaves".
 - A word's forms are those with -s, -ed or -ing, its contractions, and any in words/forms.txt. That
   leaves out forms that often mean something else, such as "rose" and "left".
@@ -78,7 +78,7 @@
   permissions alone.
 - If the cart's file is moved, removed or replaced during a night, he can't save.
 - If he's stopped between saving a poem and printing it, it counts as said, and `/poems` shows it.
-- `/fix OLD NEW` matches OLD as a join would, so never a part of a word with hyphens. It counts each
+- `/fix OLD NEW` matches OLD as a join would, so never a part of a word. It counts each
   scrap in the cart that I said or pasted and that has OLD, even if it was already spelled as NEW.
 - OLD and NEW must each be one word with no marks around it, so "e.g" will do, but not "e.g.".
 - A fix is done once. It doesn't reach what I type later, or the heading of a poem.

@@ -40,10 +40,17 @@ that, and with `--scraps 0` he has only what you give him. `--seed N` repeats th
 and the topics and irregular forms that he knows, are in words/, and are built into the program. He
 answers at once from an ordinary cart, and in some seconds from one of a million words.
 
-A word with hyphens also touches on what its parts do, so "rain-soaked" gets a poem about rain. A
-part that's a small word, or has fewer than three letters, counts for nothing. Only hyphens make
-parts, so the mistyped "bus.It" and a clause of Chinese have none. He doesn't tell a word's meanings
-apart, so "I had to leave" can get a line about a garden, through "leaves".
+## How he reads words
+Letters or digits are one word when all that's between them is one apostrophe, period, "&" or "·", or
+one hyphen, which may have an apostrophe or a period on either side. So "B&B", "cel·la",
+"rock-'n'-roll" and "U.S.-based" are one word each. A space, a line break or "--" parts words, even
+after a hyphen.
+
+A word with hyphens or "&" also touches on what its parts do, so "rain-soaked" gets a poem about rain,
+and "fish&chips" one about fish. A part that's a small word, or has fewer than three letters, counts
+for nothing. Nothing else makes parts, so the mistyped "bus.It" and a clause of Chinese have none. He
+doesn't tell a word's meanings apart, so "I had to leave" can get a line about a garden, through
+"leaves".
 
 **At a terminal, a line holds only 4,095 bytes,** or about 750 words. That's Linux's limit, and it
 drops the rest before he sees it. So he warns you at once of any line of more than 4,000 bytes that
@@ -148,8 +155,8 @@ Of his answer to whatever you tell him, it's proved that:
 - Otherwise he uses nothing up, and gives the true reason: that no scrap in the cart touches on it,
   or that those which do won't join.
 - A scrap touches on it just when he takes one of its words for a form of one of yours, or for one on
-  the same topic. Small words, such as "the", don't count. A part between hyphens counts as a word
-  too, if it has three letters or more.
+  the same topic. Small words, such as "the", don't count. A part between hyphens or ampersands counts
+  as a word too, if it has three letters or more.
 - Each line that he says is its first piece and then its second, with the shared word once.
 - Your sentences fall into the cart unused, and each of your words is in just one of them.
 - The counts after it, of scraps used, picked up and left, are right.

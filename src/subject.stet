@@ -11,7 +11,11 @@ fn read_topics(file: Str) -> List<Set<Text>> {
   file.split_text("\n\n").map(paragraph => Set.of(paragraph.words().map(english.stem)))
 }
 
-// A shorter part of a word with hyphens, such as the "e" of "e-mail", counts for nothing.
+// These divide a word into parts. An apostrophe or a period beside one belongs to neither part.
+const dividers = ascii_set("-&")
+const beside_divider = ascii_set("'.")
+
+// A shorter part of a word, such as the "e" of "e-mail", counts for nothing.
 const fewest_letters_in_part = 3
 
 // `named` is a form of a word that he was told, and `related` shares a topic with one.
@@ -74,14 +78,15 @@ pub fn Subject.is_touched_by(self, words: [Word]) -> Bool {
   words.any(word => @touch(word) != :unrelated)
 }
 
-// Returns the stems of the word and of the parts between its hyphens, for those that count.
+// Returns the stems of the word and of its parts, for those that count.
 fn stems_of(key: Str) -> List<Text> {
   claim every stem: Text { result.has(stem) == has_stem(key, stem) }
 
   whole: List<Text> = if english.is_telling(key) { [english.stem(key)] } else { [] }
-  if not key.has('-') { return whole }
+  if not key.has('-') and not key.has('&') { return whole }
 
-  whole + key.split('-').list().filter(is_telling_part).map(english.stem)
+  parts = key.split_in(dividers).map(part => part.trim_chars(beside_divider))
+  whole + parts.filter(is_telling_part).map(english.stem)
 }
 
 fn is_telling_part(part: Str) -> Bool {
@@ -105,7 +110,8 @@ spec fn are_linked(key: Str, other_key: Str) -> Bool {
 spec fn has_stem(key: Str, stem: Str) -> Bool {
   opaque
   (english.is_telling(key) and english.stem(key) == stem)
-    or (key.has('-') and any part in key.split('-').list() {
+    or ((key.has('-') or key.has('&')) and any divided in key.split_in(dividers) {
+      part = divided.trim_chars(beside_divider)
       english.is_telling(part) and letters_in(part) >= 3 and english.stem(part) == stem
     })
 }

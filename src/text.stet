@@ -29,6 +29,12 @@ const abbreviations: List<Text> = ["mr", "mrs", "ms", "dr", "st", "prof", "vs", 
 // These end in one that does only if a capital comes next.
 const closing_abbreviations: List<Text> = ["a.m", "p.m", "etc"]
 
+// Letters or digits are one word when all that's between them is one of these. They're read a mark
+// at a time, so what follows a link's first mark has to be a link too.
+const links: List<Text> = [
+  "'", ".", "&", "·", "-", "-'", "-.", "'-", ".-", "'-'", "'-.", ".-'", ".-.",
+]
+
 // The first and last of each run of marks, such as "?" and "。", that end a sentence.
 const stops = unicode.property_ranges("Sentence_Terminal") else panic("no such property")
 
@@ -128,10 +134,23 @@ fn is_in_word(chars: [Char], at: Size, follows_word: Bool) -> Bool {
   if is_letter_or_digit(char) { return true }
 
   match char {
-    '\'' | '-' | '.' => follows_word and is_letter_or_digit(visible_after(chars, at))
+    '\'' | '-' | '.' | '&' | '·' => follows_word and starts_link(chars, at)
     ':' | ',' => visible_before(chars, at).is_digit() and visible_after(chars, at).is_digit()
     else => follows_word and is_accent(char)
   }
+}
+
+fn starts_link(chars: [Char], start: Size) -> Bool {
+  var marks = ""
+  for at in start..chars.size {
+    char = plain(chars[at])
+    if is_invisible(char) { continue }
+    if is_letter_or_digit(char) { return links.has(marks) }
+
+    marks.push_char(char)
+  }
+
+  false
 }
 
 fn visible_before(chars: [Char], at: Size) -> Char {
