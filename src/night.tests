@@ -219,6 +219,20 @@ test "he doesn't cut a word at a hyphen that has an apostrophe beside it" {
     """
 }
 
+test "he keeps a number's sign" {
+  var night = Night(1, 0)
+  expect night.reply_from(["£5 for rain", "rain costs 50%"], "Rain.")
+    == one_line(1, "£5 for rain costs 50%", left: 1)
+  expect night.reply("/unpick") == """
+       1  £5 for rain costs 50%
+
+    It starts in scrap 1, something you pasted in:
+          [£5 for rain]
+    and turns on "rain" into scrap 2, something you pasted in:
+          [rain costs 50%]
+    """
+}
+
 test "three words that met across a join don't meet again, and he finds another line" {
   var night = Night(1, 0)
   expect night.reply_from(["the good coffee", "coffee for once"], "Coffee.")
@@ -433,6 +447,24 @@ test "a fix doesn't take a part of a word" {
        1  something you pasted in: we are in sales
        2  something you pasted in: una meva cel·la
        3  something you pasted in: a U.S.-based firm, born here--born & proud
+    (3 in the cart)
+    """
+}
+
+test "a fix takes a number with its sign" {
+  var night = Night(1, 0)
+  for scrap in ["zithers at £5", "5 more zithers", "20° or 9€ or £5-£10"] {
+    _ = night.hear("/paste {scrap}")
+  }
+
+  for (words, count) in [("5 six", 1), ("£5 £6", 1), ("20 30", 0), ("9€ $9", 1)] {
+    expect night.reply("/fix {words}") == "({count} fixed, 3 in the cart)"
+  }
+
+  expect night.reply("/cart") == """
+       1  something you pasted in: zithers at £6
+       2  something you pasted in: six more zithers
+       3  something you pasted in: 20° or $9 or £5-£10
     (3 in the cart)
     """
 }
