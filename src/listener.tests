@@ -24,6 +24,9 @@ const families: List<Text> = [
   "naïveté",
   "cel·la",
   "la",
+  "97",
+  "$97",
+  "97%",
 ]
 
 const forms = families.map(family => Set.of(family.words().list().flat_map(forms_of)))

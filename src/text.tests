@@ -7,7 +7,7 @@ fn sentences(writing: Str) -> List<Text> {
 test "punctuation parts words, unless it's in the middle of one" {
   expect keys("- milk,eggs—\"half-price\" bread!") == ["milk", "eggs", "half-price", "bread"]
   expect keys("Don't miss the 6:15, it's £1,000.")
-    == ["don't", "miss", "the", "6:15", "it's", "1,000"]
+    == ["don't", "miss", "the", "6:15", "it's", "£1,000"]
   expect keys("").is_empty() and keys(" ... ❤️ ").is_empty()
 }
 
@@ -41,6 +41,34 @@ test "marks before or after a word are no part of it" {
   for run in runs_of_marks() { expect keys("{run}rain{run}") == ["rain"] }
 }
 
+fn every_sign() -> List<Text> {
+  var signs: List<Text> = ["%", "°"]
+  for range in (unicode.category_ranges("Sc") else panic("no such category")).chunks(2) {
+    for code in range[0]..=range[1] {
+      signs.push("{Char.of(u32(code)) else panic("not a character")}")
+    }
+  }
+
+  signs
+}
+
+test "any sign that touches a digit is part of its word" {
+  (shape, digit) =
+    (each("S5", "5S", "S5-S10", "5S-10S", "S1,000.50", "5SC", "US5", "5S-off"), each("5", "٥"))
+  for sign in every_sign() {
+    word = shape.replace("S", sign).replace("5", digit)
+    expect read("(at {word}, or so)").words.map(found => found.spelling) == ["at", word, "or", "so"]
+    expect read_word(word)?.spelling == word and keys(word) != keys(word.replace(sign, ""))
+  }
+}
+
+test "a sign that touches no digit is punctuation" {
+  for sign in every_sign() {
+    expect keys("S 5 S Sa aS a-Sb S.5".replace("S", sign)) == ["5", "a", "a", "a", "b", "5"]
+    expect keys("SS5SS".replace("S", sign)) == keys("S5S".replace("S", sign))
+  }
+}
+
 test "a word is the same whatever its capitals, its apostrophe or how its accent was typed" {
   expect keys("CAFÉ don’t") == keys("cafe\u{301} Don't")
   expect keys("café") != keys("cafe")
@@ -48,7 +76,7 @@ test "a word is the same whatever its capitals, its apostrophe or how its accent
 }
 
 test "no invisible character changes which words there are, wherever it falls" {
-  chars = "Don't, 6:15 half-price cafe\u{301} B&B U.S.-'n'-cel·la".char_list()
+  chars = "Don't, 6:15 half-price cafe\u{301} B&B U.S.-'n'-cel·la £5-£10 9%".char_list()
   expected = keys(Text.from_chars(chars))
   ranges = unicode.property_ranges("Default_Ignorable_Code_Point") else panic("no such property")
   for range in ranges.chunks(2) {

@@ -44,7 +44,7 @@ test "a busy night keeps the rules" {
 const vocabulary = """
   rain rained umbrellas cat cat's cat’s kitten pet puppy zither zithers half-price
   naïveté nai\u{308}vete\u{301} the the the of of don't don’t
-  rain-soaked cat-of-the-zither price ox of-the-ox cat&zither rain-'n'-cats'-price cel·la la
+  rain-soaked cat-of-the-zither price ox of-the-ox cat&zither rain-'n'-cats'-price cel·la la 97 $97 97%
   """
 
 const gaps: List<Text> = [" ", " ", " ", " ", " ", ", ", "; ", ": ", "—", " - ", " (", ") ", "… "]
