@@ -42,6 +42,8 @@
   that part's forms and topics. A part counts for nothing if it's a small word or has fewer than three
   letters. Digits aren't letters, so "100-metre" doesn't touch on "100". An apostrophe or a period
   beside a hyphen is in neither part, so "dogs'-home" touches on "dog".
+- A sign that touches a digit holds a word together as the digit would, so "20°C" and "50%-off" are
+  one word each. The "$" of "$.50" touches none, and is punctuation.
 - The hyphens are "-", U+2010 and U+2011. A soft hyphen is an invisible character, and makes no parts.
 - He doesn't tell a word's meanings apart, so "I had to leave" touches on gardens, through "leaves".
 - A word's forms are those with -s, -ed or -ing, its contractions, and any in words/forms.txt. That

@@ -44,7 +44,8 @@ answers at once from an ordinary cart, and in some seconds from one of a million
 Letters or digits are one word when all that's between them is one apostrophe, period, "&" or "·", or
 one hyphen, which may have an apostrophe or a period on either side. So "B&B", "cel·la",
 "rock-'n'-roll" and "U.S.-based" are one word each. A space, a line break or "--" parts words, even
-after a hyphen.
+after a hyphen. A currency sign, "%" or "°" that touches a digit is part of its word, so "£5" and "5"
+are different words, and "£5-£10" is one.
 
 A word with hyphens or "&" also touches on what its parts do, so "rain-soaked" gets a poem about rain,
 and "fish&chips" one about fish. A part that's a small word, or has fewer than three letters, counts

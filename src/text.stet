@@ -131,7 +131,7 @@ fn tidy(writing: Str) -> Text {
 fn is_in_word(chars: [Char], at: Size, follows_word: Bool) -> Bool {
   char = plain(chars[at])
   if is_invisible(char) { return follows_word }
-  if is_letter_or_digit(char) { return true }
+  if can_begin_word(chars, at) { return true }
 
   match char {
     '\'' | '-' | '.' | '&' | '·' => follows_word and starts_link(chars, at)
@@ -140,12 +140,21 @@ fn is_in_word(chars: [Char], at: Size, follows_word: Bool) -> Bool {
   }
 }
 
+// A sign that touches a digit counts as the digit does, so "£5-£10" is one word.
+fn can_begin_word(chars: [Char], at: Size) -> Bool {
+  char = plain(chars[at])
+  if is_letter_or_digit(char) { return true }
+
+  is_sign(char)
+    and (unicode.is_digit(visible_before(chars, at)) or unicode.is_digit(visible_after(chars, at)))
+}
+
 fn starts_link(chars: [Char], start: Size) -> Bool {
   var marks = ""
   for at in start..chars.size {
     char = plain(chars[at])
     if is_invisible(char) { continue }
-    if is_letter_or_digit(char) { return links.has(marks) }
+    if can_begin_word(chars, at) { return links.has(marks) }
 
     marks.push_char(char)
   }
@@ -180,6 +189,11 @@ table plain(char: Char) -> Char {
 fn is_invisible(char: Char) -> Bool { unicode.is_default_ignorable(char) and char != '\u{200b}' }
 
 fn is_letter_or_digit(char: Char) -> Bool { unicode.is_letter(char) or unicode.is_digit(char) }
+
+fn is_sign(char: Char) -> Bool {
+  char is '%' | '°' or unicode.category(char) == :currency_symbol
+}
+
 fn is_accent(char: Char) -> Bool { unicode.category(char) is :nonspacing_mark | :spacing_mark }
 
 // `next_letter` begins the next word, and is a space if there's none.
