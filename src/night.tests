@@ -233,6 +233,22 @@ test "he keeps a number's sign" {
     """
 }
 
+test "he knows plain forms of short and foreign words" {
+  var night = Night(1, 0)
+  expect night.reply_from(["my old CD", "CD for sale"], "I sold my CDs.")
+    == one_line(1, "my old CD for sale", left: 1)
+  for at, (scrap, told) in [
+    ("kiwi", "Kiwis."),
+    ("axes", "An axe."),
+    ("canvas", "Canvases."),
+    ("ski", "I skied."),
+    ("refereed", "The referee."),
+    ("ads", "An ad."),
+  ] {
+    expect night.reply_from([scrap], told) == no_poem(nothing_joins, left: 3 + 2 * at)
+  }
+}
+
 test "three words that met across a join don't meet again, and he finds another line" {
   var night = Night(1, 0)
   expect night.reply_from(["the good coffee", "coffee for once"], "Coffee.")
