@@ -8,6 +8,63 @@ test "a word touches on a subject by name, or by topic" {
   expect touches("my xylophones", "xylophone piano") == [:named, :unrelated]
 }
 
+// Each row is a word and its forms, written from English and not from his rules or lists.
+const dictionary = """
+  CD CDs
+  TV TVs
+  PC PCs
+  DJ DJs DJed DJing
+  GP GPs
+  ad ads
+  ID IDs
+  kiwi kiwis
+  emoji emojis
+  bikini bikinis
+  alibi alibis
+  safari safaris
+  guru gurus
+  haiku haikus
+  emu emus
+  axe axes axed axing ax
+  box boxes boxed boxing
+  canvas canvases
+  atlas atlases
+  Christmas Christmases
+  bias biases biased biasing
+  gas gases gassed gassing
+  iris irises
+  virus viruses
+  focus focuses focused focusing
+  tea teas
+  tease teases teased teasing
+  ski skis skied skiing
+  sky skies
+  taxi taxis taxied taxiing
+  referee referees refereed refereeing
+  refer refers referred referring
+  embed embeds embedded embedding
+  Mr
+  Mrs
+  """
+
+test "each form of a word names every other" {
+  forms = each(dictionary.lines())
+  for told in forms.words() {
+    expect touches(told, "{forms} {told}'s").all(touch => touch == :named)
+  }
+}
+
+test "any two initials that end in a consonant have a plural" {
+  for first in "ABCDEFGHIJKLMNOPQRSTUVWXYZ".chars {
+    for second in "BCDFGHJKLMNPQRTVWXZ".chars {
+      (one, many) = ("{first}{second}", "{first}{second}s")
+      if one == "MR" or not english.is_telling(one.lower_ascii()) { continue }
+
+      expect touches(one, many) == [:named] and touches(many, one) == [:named]
+    }
+  }
+}
+
 test "small words touch on nothing" {
   expect touches("I was in it today", "I was in it today").all(touch => touch == :unrelated)
   expect touches("this evening", "even") == [:unrelated]
