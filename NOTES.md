@@ -47,7 +47,8 @@
 - The hyphens are "-", U+2010 and U+2011. A soft hyphen is an invisible character, and makes no parts.
 - He doesn't tell a word's meanings apart, so "I had to leave" touches on gardens, through "leaves".
 - A word's forms are those with -s, -ed or -ing, its contractions, and any in words/forms.txt. That
-  leaves out forms that often mean something else, such as "rose" and "left".
+  leaves out forms that often mean something else, such as "rose" and "left". A word in
+  words/lookalikes.txt has just the forms on its line, and their contractions.
 - A join needs the very same word, apart from capitals, invisible characters and the kind of
   apostrophe or hyphen. It's said once, in the first scrap's spelling.
 - A piece has three to nine words. So a scrap of one or two stays in the cart, and is never said.

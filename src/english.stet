@@ -84,9 +84,27 @@ fn read_forms(file: Str) -> Map<Text, Text> {
   stems
 }
 
+// Each line of this file is a word and all of its forms, one of which the rules would take for some
+// other word's. They're looked up just as they're spelled, and the rules leave them alone.
+const lookalikes_file: [u8] = embed "../words/lookalikes.txt"
+
+const lookalike_stems =
+  read_lookalikes(lookalikes_file.utf8() else panic("the lookalikes aren't UTF-8"))
+
+fn read_lookalikes(file: Str) -> Map<Text, Text> {
+  var stems = Map<Text, Text>()
+  for row in file.lines() {
+    for form in row.words() { stems[form] = row.cut(' ').0 }
+  }
+
+  stems
+}
+
 // Returns what's left of a word without its ending, so that "dances", "danced" and "dancing" all
 // meet. It needn't be a real word.
 pub fn stem(key: Str) -> Text {
+  if lookalike_stems.get(without_contraction(key)) is some(listed) { return listed }
+
   regular = regular_stem(key)
   irregular_stems.get(regular) else regular
 }
@@ -100,9 +118,12 @@ fn regular_stem(key: Str) -> Text {
 }
 
 fn singular(word: Str) -> Text {
-  if word.size <= 3 or ["ss", "us", "is", "news"].any(ending => word.ends_with(ending)) {
+  if word.size < 3 or ["ss", "us", "is", "news"].any(ending => word.ends_with(ending)) {
     return word
   }
+
+  // "CDs" and "ads" are plurals, but "gas" isn't.
+  if word.size == 3 and not is_consonant(word[1]) { return word }
 
   if word.size > 4 and word.strip_suffix("ies") is some(rest) { return "{rest}y" }
   if word.ends_with("xes") { return word.trim_suffix("es") }
@@ -143,3 +164,4 @@ fn is_short(word: Str) -> Bool {
 }
 
 fn is_vowel(letter: u8) -> Bool { "aeiouy".has(letter) }
+fn is_consonant(letter: u8) -> Bool { letter.is_letter() and not is_vowel(letter) }

@@ -49,7 +49,7 @@ test "the forms of a word of three letters have one stem" {
 
 test "the forms of each listed word have one stem, which is that word's alone" {
   var stems = Set<Text>()
-  for row in forms_file.utf8_lossy().lines() {
+  for row in forms_file.utf8_lossy().lines() + lookalikes_file.utf8_lossy().lines() {
     root = stem(row.cut(' ').0)
     expect stems.add(root)
     for form in row.words() {
@@ -70,7 +70,9 @@ test "words that only look alike have different stems" {
 
 test "any word has a stem" (word: Text) {
   expect regular_stem(word).size <= word.size
-  expect stem(word) == regular_stem(word) or irregular_stems.has(regular_stem(word))
+  expect stem(word) == regular_stem(word)
+    or irregular_stems.has(regular_stem(word))
+    or lookalike_stems.has(without_contraction(word))
 }
 
 test "no word has two roles" {

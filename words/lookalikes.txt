@@ -1,0 +1,2 @@
+mrs
+ski skis skied skiing
