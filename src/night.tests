@@ -249,6 +249,24 @@ test "he knows plain forms of short and foreign words" {
   }
 }
 
+test "he uses nothing up on a word that only looks like another" {
+  var night = Night(1, 0)
+  expect night.reply_from(["the bell rang", "rang at noon"], "A mountain range.")
+    == no_poem(nothing_relevant, left: 3)
+  for at, (scrap, told) in [
+    ("July", "Julie."),
+    ("skied", "The sky."),
+    ("ear", "An earring."),
+    ("suite", "A suit."),
+  ] {
+    expect night.reply_from([scrap], told) == no_poem(nothing_relevant, left: 5 + 2 * at)
+  }
+
+  expect night.reply("It rang.") == one_line(1, "the bell rang at noon", left: 10)
+  expect night.reply_from(["lunged"], "A lung.") == no_poem(nothing_relevant, left: 12)
+  expect night.reply("A lunge.") == no_poem(nothing_joins, left: 13)
+}
+
 test "three words that met across a join don't meet again, and he finds another line" {
   var night = Night(1, 0)
   expect night.reply_from(["the good coffee", "coffee for once"], "Coffee.")
