@@ -45,12 +45,51 @@ const dictionary = """
   embed embeds embedded embedding
   Mr
   Mrs
+  range ranges ranged ranging
+  rang
+  Julie
+  July Julys
+  Marie
+  Mary Marys
+  Carrie
+  carry carries carried carrying
+  cookie cookies
+  earring earrings
+  ear ears eared
+  suite suites
+  suit suits suited suiting
+  lunge lunges lunged lunging
+  lung lungs
+  singe singes singed singeing
+  sing sings singing sang sung
+  unite unites united uniting
+  unit units
+  humane
+  human humans
+  finale finales
+  final finals
+  morale
+  moral morals
+  severe
+  sever severs severed severing
+  envelope envelopes
+  envelop envelops enveloped enveloping
   """
 
 test "each form of a word names every other" {
   forms = each(dictionary.lines())
   for told in forms.words() {
     expect touches(told, "{forms} {told}'s").all(touch => touch == :named)
+  }
+}
+
+// No two of the dictionary's words are on one topic.
+test "no form of a word touches on any other word" {
+  rows = dictionary.lines()
+  at = each(0..rows.size)
+  others = (rows[..at] + rows[at + 1..]).join(" ")
+  for told in rows[at].words() {
+    expect touches("{told} {told}'s", others).all(touch => touch == :unrelated)
   }
 }
 
