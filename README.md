@@ -40,6 +40,12 @@ that, and with `--scraps 0` he has only what you give him. `--seed N` repeats th
 and the topics and irregular forms that he knows, are in words/, and are built into the program. He
 answers at once from an ordinary cart, and in some seconds from one of a million words.
 
+**At a terminal, a line holds only 4,095 bytes,** or about 750 words. That's Linux's limit, and it
+drops the rest before he sees it. So he warns you at once of any line of more than 4,000 bytes that
+its end may be lost, and takes what he got. Put a longer paragraph in a file, and `--tip` that. Files
+and piped lines have no limit. He can't tell that a line was cut off if you then rub it out to 4,000
+bytes or fewer, or if your system's limit is lower.
+
 ## How he reads words
 Letters or digits are one word when all that's between them is one apostrophe, period, "&" or "·", or
 one hyphen, which may have an apostrophe or a period on either side. So "B&B", "cel·la",
@@ -53,11 +59,9 @@ for nothing. Nothing else makes parts, so the mistyped "bus.It" and a clause of 
 doesn't tell a word's meanings apart, so "I had to leave" can get a line about a garden, through
 "leaves".
 
-**At a terminal, a line holds only 4,095 bytes,** or about 750 words. That's Linux's limit, and it
-drops the rest before he sees it. So he warns you at once of any line of more than 4,000 bytes that
-its end may be lost, and takes what he got. Put a longer paragraph in a file, and `--tip` that. Files
-and piped lines have no limit. He can't tell that a line was cut off if you then rub it out to 4,000
-bytes or fewer, or if your system's limit is lower.
+He finds a word's forms by a few rules of English spelling, and by the exceptions in words/forms.txt
+and words/lookalikes.txt. Spelling can't always settle it, so beyond those lists he can miss a form,
+as with "gnus" and "gnu", or take two words for one, as with "route" and "rout".
 
 ## Fixing a word
     /paste the good cofee
@@ -135,7 +139,7 @@ skipped, so you can tip a growing diary every night.
 ## What's proved
 The rules below share three gaps, which are only tested:
 - **Words.** The proofs take as given where a word ends, which spellings are the same word, and which
-  words are forms of one another. He can get those wrong: he doesn't know "TVs" for a form of "TV".
+  words are forms of one another. He can get those wrong: he doesn't know "gnus" for a form of "gnu".
 - **Commands.** It isn't proved that typing a command runs it with the words or the number that you
   gave, or that its answer is then printed whole and unchanged.
 - **The cart's file.** It isn't proved that a save writes all that's new, or that the file gives it
