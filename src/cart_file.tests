@@ -232,3 +232,69 @@ test "a cart from before /fix opens, and can be fixed" with scenarios {
     expect next.contains("Night 1: Coffee, teh end.\n   1  the good coffee for once\n")
   })
 }
+
+// Written when he still cut words at "&" and left off a number's sign. It has two such lines, and
+// "we r in R&D" and a page, "tea at 20°C", are in the cart.
+const cart_with_cut_words = """
+  VGhlIG5pZ2h0IHN3ZWVwZXIncyBjYXJ0LCBmb3JtYXQgMQqNAgAAAAAAADk1T1YAFzS+RYWEEVwZSbLYxyLroQIXMouOwSt7
+  SnByaWNlcy50eHSCIy899kBkY0N0ZWFBIABjQmF0QSAAY0IyMELCsABjQUNAAGBgYAGFhBFcGUmy2Mci66ECFzKLjsAWK4Ij
+  Lz32QGRjRnN0YXllZEEgAGNCYXRBIABjQUJBJgBjQUJAAGBgYAGFhBFcGUmy2Mci66ECFzKLjsAWK4IjLz32QGNjQUJBIABj
+  QmlzQSAAY0Rob21lQABgYGABhYQRXBlJstjHIuuhAhcyi47AoDOCIy899kBiY0RIb21lQiwgAGNGc3RheWVkQS4BoQQkH/Rh
+  v3kYngEAAU1Ib21lLCBzdGF5ZWQuYKECqnlap4P0YUlqPfYAAWNjRnN0YXllZEEgAGNCYXRBIABjQUJBJgCD9GFJaj32AAJj
+  Y0FCQSAAY0Jpc0EgAGNEaG9tZUAAAYWEEVwZSbLYxyLroQIXMouOwBYrgiMvPfZCwqNjY0E1QSAAY0Nmb3JBIABjRHJhaW5A
+  AGBgYAGFhBFcGUmy2Mci66ECFzKLjsAWK4IjLz32QGRjRHJhaW5BIABjRWNvc3RzQSAAY0I1MEIlIABjRG1vcmVAAGBgYAGF
+  hBFcGUmy2Mci66ECFzKLjsCgM4IjLz32QGFjRFJhaW5BLgGhBCQf9GG/eRieAgEBRVJhaW4uYKECqnlap4P0YUlqPfYABGNj
+  QTVBIABjQ2ZvckEgAGNEcmFpbkAAg/RhSWo99gAFZGNEcmFpbkEgAGNFY29zdHNBIABjQjUwQiUgAGNEbW9yZUAAAYWEEVwZ
+  SbLYxyLroQIXMouOwBYrgiMvPfZAZWNCd2VBIABjQXJBIABjQmluQSAAY0FSQSYAY0FEQABgYGAB
+  """
+
+fn write_cart_with_cut_words() {
+  write_file("my.cart", codec.from_base64(cart_with_cut_words) else panic("not base64"))
+}
+
+test "a cart whose words were cut opens, and its lines read and unpick as they did" with scenarios {
+  with_tool(() => {
+    write_cart_with_cut_words()
+    if each(false, true) { _ = visit("/fix B&B inn\n/fix £5 £6\n") }
+
+    expect visit("/poems\n/unpick 1\n/unpick 2\n/cart\n").contains("""
+      Night 1: Home, stayed.
+         1  stayed at B is home
+
+      Night 1: Rain.
+         2  5 for rain costs 50% more
+
+
+         1  stayed at B is home
+
+      It starts in scrap 2, something you pasted in:
+            [stayed at B]&B
+      and turns on "B" into scrap 3, something you pasted in:
+            [B is home]
+
+
+         2  5 for rain costs 50% more
+
+      It starts in scrap 5, something you pasted in:
+            £[5 for rain]
+      and turns on "rain" into scrap 6, something you pasted in:
+            [rain costs 50% more]
+
+
+         1  a page of prices.txt: tea at 20°C
+         4  something you said: Home, stayed.
+         7  something you said: Rain.
+         8  something you pasted in: we r in R&D
+      (4 in the cart)
+      """)
+  })
+}
+
+test "a page whose words were cut isn't tipped in again" with scenarios {
+  with_tool(() => {
+    write_cart_with_cut_words()
+    write_file("prices.txt", "Tea at 20°C!\n\ntea at 20°F\n")
+    listed = run_command("{on_cart} --tip prices.txt", input: "/cart").stdout
+    expect listed.contains("   9  a page of prices.txt: tea at 20°F\n(5 in the cart)")
+  })
+}

@@ -121,7 +121,10 @@ pub fn Night.tip(edit self, papers: [Paper]) {
   for at, scrap in @cart.scraps {
     invariant has_every_page(tipped, @cart.scraps[..at])
 
-    if scrap.source is :page(_) { tipped.add(scrap.passage.keys()) }
+    if scrap.source is :page(_) {
+      tipped.add(scrap.passage.keys())
+      if scrap.passage.reread() is some(passage) { tipped.add(passage.keys()) }
+    }
   }
 
   for paper in papers {

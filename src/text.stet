@@ -260,6 +260,18 @@ fn part_gap(gap: Str) -> (Str, Str) {
 
 pub fn Passage.keys(self) -> List<Text> { @words.map(word => word.key) }
 
+// An older cart has words such as "B&B" and "£5" cut at their marks. Returns the passage as he'd
+// read it now, or none if it has no such marks.
+pub fn Passage.reread(self) -> Passage? {
+  if not may_cut_word(@opening) and not @words.any(word => may_cut_word(word.gap)) { return none }
+
+  read(@writing())
+}
+
+fn may_cut_word(marks: Str) -> Bool {
+  not marks.is_ascii() or marks.find_in(ascii_set("&-%$")) is not none
+}
+
 // Puts `right` in place of each word that's the same as `wrong`.
 pub fn Passage.respell(edit self, wrong: Word, right: Word) {
   claim is_respelled(old self, self, wrong, right)

@@ -177,6 +177,16 @@ test "anything but one bare word isn't a word" {
   expect read_word(writing) is none
 }
 
+test "a word that an older cart has cut is whole when it's read again" {
+  links_added = runs_of_marks().filter(run => holds_a_word_together(run) and run.char_count() > 1)
+  for gap in every_sign() + links_added + ["&", "·"] {
+    words: List<Word> = [Word { spelling: "1", key: "1", gap }, read("2").words[0]]
+    expect Passage { opening: "", words }.reread() == read("1{gap}2")
+  }
+
+  expect Passage { opening: "$", words: read("5").words }.reread() == read("$5")
+}
+
 fn respelled(writing: Str, wrong: Str, right: Str) -> Passage {
   var passage = read(writing)
   passage.respell(read(wrong).words[0], read(right).words[0])
