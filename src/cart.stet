@@ -35,6 +35,7 @@ pub type Cart {
   pub readonly lines: List<Line> = [],
   used: Set<Size> = Set(),
   said: Set<Stretch> = Set(),
+  reread: Set<Stretch> = Set(),
 }
   // Every piece is an unbroken run of words from a real scrap.
   claim every line in @lines {
@@ -59,10 +60,12 @@ pub type Cart {
   claim every stretch in @said {
     any line in @lines { stretches_in(line).has(stretch) }
   }
+  // `reread` has the stretches of an older cart's lines, as he'd now part their words.
+  claim every stretch: Stretch { @reread.has(stretch) == is_reread_in(@lines, stretch) }
 
 pub fn Cart.new() -> Cart { Cart {} }
 
-// Rebuilds a cart, checking each line as if it were new. Returns none if one breaks a rule.
+// Rebuilds a cart, checking each line against those before it. Returns none if one breaks a rule.
 pub fn Cart.restore(take scraps: List<Scrap>, lines: [Line]) -> Cart? {
   claim if result is some(cart) { cart.scraps == old scraps and cart.lines == lines }
   claim (result is not none)
@@ -72,7 +75,9 @@ pub fn Cart.restore(take scraps: List<Scrap>, lines: [Line]) -> Cart? {
   for at, line in lines {
     invariant cart.scraps == old scraps and cart.lines == lines[..at]
 
-    if not cart.recite(line) { return none }
+    if not cart.is_lawful(line) { return none }
+
+    cart.record(line)
   }
 
   cart
@@ -94,9 +99,10 @@ pub fn Cart.remaining(self) -> Int {
 }
 
 pub fn Cart.has_said(self, stretch: Stretch) -> Bool {
-  claim result == any line in @lines { stretches_in(line).has(stretch) }
+  claim result
+    == (is_reread_in(@lines, stretch) or any line in @lines { stretches_in(line).has(stretch) })
 
-  @said.has(stretch)
+  @said.has(stretch) or @reread.has(stretch)
 }
 
 pub fn Cart.gather(edit self, take scrap: Scrap) {
@@ -139,20 +145,34 @@ pub fn Cart.fix(edit self, wrong: Word, right: Word) -> List<Size> {
 // Adds the line to the cart's, and takes its scraps out of the cart. Returns false, and changes
 // nothing, if the line would break a rule.
 pub fn Cart.recite(edit self, line: Line) -> Bool {
-  claim result == keeps_the_rules(old @scraps, old @lines, line)
+  claim result == (old self).allows(line)
   claim @lines == if result { old @lines + [line] } else { old @lines }
   claim @scraps == old @scraps
+
+  if not @is_lawful(line) or line.stretches().any(stretch => @reread.has(stretch)) { return false }
+
+  @record(line)
+  true
+}
+
+fn Cart.is_lawful(self, line: Line) -> Bool {
+  claim result == keeps_the_rules(@scraps, @lines, line)
 
   if not @can_cut(line.head) or not @can_cut(line.tail) or not line.is_joined() { return false }
 
   stretches = line.stretches()
-  if has_repeat(stretches) or stretches.any(stretch => @said.has(stretch)) { return false }
+  not has_repeat(stretches) and not stretches.any(stretch => @said.has(stretch))
+}
+
+fn Cart.record(edit self, line: Line) {
+  proved require keeps_the_rules(@scraps, @lines, line)
+  claim @lines == old @lines + [line] and @scraps == old @scraps
 
   @lines.push(line)
   @used.add(line.head.scrap)
   @used.add(line.tail.scrap)
-  @said.extend(stretches)
-  true
+  @said.extend(line.stretches())
+  @reread.extend(line.reread_stretches())
 }
 
 fn Cart.can_cut(self, piece: Piece) -> Bool {
@@ -203,6 +223,16 @@ fn Line.stretches(self) -> List<Stretch> {
 
   words = @words()
   List.filled_by(words.size - 2, at => stretch_at(words, at))
+}
+
+// A line of an older cart may have "50%" as the word "50". What you heard of it counts as said too.
+fn Line.reread_stretches(self) -> List<Stretch> {
+  require @is_joined(), @tail.words.size >= shortest_piece
+
+  var spoken = Passage { opening: "", words: @words() }
+  spoken.words[spoken.words.size - 1].gap = ""
+  heard = spoken.reread() else return []
+  List.filled_by(max(heard.words.size - 2, 0), at => stretch_at(heard.words, at))
 }
 
 fn has_repeat(stretches: [Stretch]) -> Bool {
@@ -297,7 +327,14 @@ pub proof fn Cart.join_is_unsaid(self, line: Line) {
 
 // The rules, as the claims state them.
 
-pub spec fn Cart.allows(self, line: Line) -> Bool { keeps_the_rules(@scraps, @lines, line) }
+pub spec fn Cart.allows(self, line: Line) -> Bool {
+  keeps_the_rules(@scraps, @lines, line)
+    and every stretch in stretches_in(line) { not is_reread_in(@lines, stretch) }
+}
+
+spec fn is_reread_in(lines: [Line], stretch: Stretch) -> Bool {
+  any line in lines { line.reread_stretches().has(stretch) }
+}
 
 // The cart has gained a scrap for each passage, and no others, and all of them are still unused.
 pub spec fn has_fallen_in(before: Cart, after: Cart, source: Source, passages: [Passage]) -> Bool {

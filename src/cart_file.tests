@@ -298,3 +298,12 @@ test "a page whose words were cut isn't tipped in again" with scenarios {
     expect listed.contains("   9  a page of prices.txt: tea at 20°F\n(5 in the cart)")
   })
 }
+
+test "he doesn't repeat three words from a line whose words were cut" with scenarios {
+  with_tool(() => {
+    write_cart_with_cut_words()
+    (head, tail) = each(("rain costs 50%", "50% off rain"), ("wet costs 50%", "50% more drizzle"))
+    expect visit("/paste {head}\n/paste {tail}\nRain.\n").contains("nothing that will join up")
+    expect visit("/paste rain at 50%\n/paste 50% of rain\nRain.\n").contains("   3  ")
+  })
+}
