@@ -502,3 +502,10 @@ test "a fix takes a number with its sign" {
     (3 in the cart)
     """
 }
+
+test "a number that a fix puts beside a sign keeps that sign" {
+  var night = Night(1, 0)
+  _ = night.reply_from(["£five for rain", "rain costs 5O%"], "/fix five 5")
+  _ = night.reply("/fix 5O 50")
+  expect night.reply("Rain.") == one_line(1, "£5 for rain costs 50%", left: 1)
+}
