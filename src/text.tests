@@ -206,6 +206,15 @@ test "a respelled passage reads as if it had been typed that way" {
   expect respelled(writing, wrong, right) == read(wanted)
 }
 
+test "a word that's respelled beside any signs reads as if it had been typed that way" {
+  (before, after) = (each("", "(", "£", "°$", "£ "), each("", ",", "%", "€%", " %"))
+  right = each("5", "five", "5th", "A4", "£5", "5%", "٥")
+  shape = each("W", "at W now", "W W\nW")
+  expect respelled(shape.replace("W", "{before}teh{after}"), "teh", right)
+    == read(shape.replace("W", "{before}{right}{after}"))
+}
+
 test "respelling doesn't merge a word with the one beside it" {
   expect respelled("4,teh", "teh", "5").keys() == ["4", "5"]
+  expect respelled("teh%teh", "teh", "5").keys() == ["5%", "5"]
 }
