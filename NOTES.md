@@ -87,3 +87,5 @@
 - A fix is done once. It doesn't reach what I type later, or the heading of a poem.
 - A fix never parts or merges words or scraps. "4,teh" is still two words after `/fix teh 5`, and a
   sentence that ended at a mistyped "Dr." is still a scrap of its own.
+- A fix that puts a digit beside a sign makes that sign part of the word, so "5O%" is the word "50%"
+  after `/fix 5O 50`.

@@ -182,7 +182,7 @@ Of `/fix`, it's proved that:
   that are marked as said or pasted. The counts in his answer are right.
 - It changes no other word, no punctuation or line break, and no other scrap. Every scrap keeps its
   number and where it came from. That litter and tipped pages are marked as such, and so are left
-  alone, is only tested.
+  alone, is only tested. So is that a number which it puts beside a sign makes one word with that.
 - If he refuses OLD or NEW, he changes nothing, and says so. Which words he accepts is only tested.
 
 It's also proved that:
