@@ -1,10 +1,13 @@
 # Notes
 
 ## Open questions about the spec
-- Should `/fix` reach a scrap that he has already used? The ticket says "wherever it comes in the
-  scraps that I've said or pasted", but by rule 6 a line that I've seen always unpicks the same way,
-  and that shows its two scraps. The ticket doesn't name rule 6, so it stands: a used scrap is neither
-  fixed nor counted. So a name that's in one still shows in `/unpick`, and in `/poems` if he said it.
+- Is a hyphen with a mark on both sides inside a word, as in "rockin'-'n'-rollin'"? The ticket says "an
+  apostrophe or a period beside it". He takes it to be, since rule 7 forbids cutting a word there.
+- Should an older cart's unused scraps be cut into words afresh? They aren't, as the ticket allows. So
+  rules 3 and 7 go by such a scrap's old words, and it can repeat three words of a newer line if one of
+  them is a word such as "B&B" or "£5".
+- Is a warning enough for rule 12? He can't give one for a line that the terminal cut off and that I
+  then rubbed out to 4,000 bytes or fewer. Only a line editor of his own would close that gap.
 
 ## Rules that must always hold
 1. He never makes words up: every piece is an unbroken run of words from a real scrap.
@@ -33,11 +36,14 @@
 11. With `--cart`, a fix that he has answered is still there on every later night, however this one
     ended.
 12. He never loses the end of a line that I give him without telling me.
+13. `/fix` neither changes nor counts a used scrap.
+14. An older cart still opens, and every line in it reads and unpicks as it did.
 
 ## Other rules
 - A scrap touches on what you said if it has a form of one of your words, or a word from the same
   paragraph of words/topics.txt. Small words, such as "the" and "today", don't count, though a line
-  can turn on one. Nor do their forms, such as "today's". Only English has forms and topics.
+  can turn on one. Nor do their contractions, such as "today's", but any other form counts unless it's
+  listed as small too. Only English has forms and topics.
 - A word with hyphens or "&", yours or a scrap's, counts as itself and as each part between them, with
   that part's forms and topics. A part counts for nothing if it's a small word or has fewer than three
   letters. Digits aren't letters, so "100-metre" doesn't touch on "100". An apostrophe or a period
@@ -50,15 +56,16 @@
   leaves out forms that often mean something else, such as "rose" and "left". A word in
   words/lookalikes.txt has just the forms on its line, and their contractions.
 - A join needs the very same word, apart from capitals, invisible characters and the kind of
-  apostrophe or hyphen. It's said once, in the first scrap's spelling.
+  apostrophe or hyphen. It's said once, in the first scrap's spelling. Capitals go by Unicode's default
+  rules, here and in rule 3 and `/fix`, and README.md says what those get wrong.
 - A piece has three to nine words. So a scrap of one or two stays in the cart, and is never said.
 - When the line that he'd have picked is ruled out, he finds another. He takes a clumsy first line
   over none, but ends a poem early rather than add one.
 - Each of your sentences is a scrap of its own, and falls in after he has answered it, poem or not.
   Marks that come after the last space before a sentence, such as a quotation mark, are part of it.
-- A sentence ends at any script's full stop, question mark or exclamation mark, even after an initial
-  or inside a quotation. The period of "Dr.", "St." or "e.g." never ends one, and that of "a.m.",
-  "p.m." or "etc." does only before a capital.
+- A sentence ends at a full stop, question mark or exclamation mark of any script, except the Greek
+  question mark, even after an initial or inside a quotation. The period of "Dr.", "St." or "e.g."
+  never ends one, and that of "a.m.", "p.m." or "etc." does only before a capital.
 - Where a scrap has square brackets of its own, `/unpick` puts a longer run of them around the piece.
 - Lines and scraps are numbered through the cart's whole life.
 - A line that starts with `/` is a command, and never falls into the cart. During a paste it's text,
@@ -75,6 +82,8 @@
   is text, even `/done` or `/quit`. Their scraps are "a page of" the file's name, without its folders.
 - A tipped paragraph is skipped if any tipped scrap, used or not, has the same words in the same order,
   as joins compare them. That includes one from earlier in the same file, but no other kind of scrap.
+- An older cart's lines and tipped pages count for rule 3 and for skipping a paragraph both as they
+  were cut into words, and as he'd read them now.
 - A cart's file is damaged if any of it has been changed or cut off, or something has been added to it.
   What a save that was interrupted left at its end isn't damage, and is dropped.
 - An empty file that becomes a cart is made private, as a missing one is. After that he leaves its

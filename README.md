@@ -63,6 +63,11 @@ He finds a word's forms by a few rules of English spelling, and by the exception
 and words/lookalikes.txt. Spelling can't always settle it, so beyond those lists he can miss a form,
 as with "gnus" and "gnu", or take two words for one, as with "route" and "rout".
 
+He has these limits too:
+- Turkish "İyi" doesn't match "iyi", nor "Işık" "ışık". "Maße" matches "Masse".
+- A Greek question mark ends no sentence.
+- "Liked" and "owned" count as subjects, though "like" and "own" are small words.
+
 ## Fixing a word
     /paste the good cofee
 
@@ -72,9 +77,10 @@ as with "gnus" and "gnu", or take two words for one, as with "route" and "rout".
 
     (1 fixed, 301 in the cart)
 
-OLD matches the very same word in any capitals, so "tom" matches "TOM", but not "Tom's" or "tomato".
-NEW goes in exactly as you type it, so `/fix tom Tom` mends a capital. It reaches what you said or
-pasted on any night, and leaves his litter, tipped pages and the headings of poems alone.
+OLD matches the very same word in any capitals, within the limits above, so "tom" matches "TOM", but
+not "Tom's" or "tomato". NEW goes in exactly as you type it, so `/fix tom Tom` mends a capital. It
+reaches what you said or pasted on any night, and leaves his litter, tipped pages and the headings of
+poems alone. It does reach into e-mail and web addresses, such as tom@example.com.
 
 **A scrap that he has already used isn't fixed or counted,** because a line that you've heard always
 unpicks the same way. So the old word can still show in `/poems` and `/unpick`, but he never makes a
@@ -134,7 +140,14 @@ in under a second.
 
 When the litter wears thin, `--tip FILE` tips in a text file, with each paragraph as a scrap. You can
 repeat the option, and it works without `--cart`. A paragraph whose words were tipped in before is
-skipped, so you can tip a growing diary every night.
+skipped, so you can tip a growing diary every night. **The diary needs blank lines between its days,**
+or it's one paragraph, and falls in whole each time. A tipped file must be UTF-8, or it falls in
+garbled.
+
+**An older cart's scraps stay cut into words as they were.** If one fell in before he read "B&B" or
+"£5" as one word, a line or a fix can still take a part of such a word from it, and it can repeat three
+words of a newer line that include one. The cart's lines read and unpick as they did, and a newer scrap
+won't repeat what you heard in them.
 
 ## What's proved
 The rules below share three gaps, which are only tested:
@@ -153,6 +166,9 @@ these rules, and that they hold for all the lines that he remembers, from any ni
 - Every line joins two different scraps, on a word that both contain.
 - No scrap is used twice. No three words in a row are said twice, in one line or in two, whether
   they lie inside a piece or across a join. So no two lines have the same words.
+
+The check also refuses a new line that has three words in a row of an older cart's line, as he'd read
+that now. Reading it again is only tested.
 
 Of his answer to whatever you tell him, it's proved that:
 - He gives a poem just when the rules allow a line from two scraps that touch on what you said. It
@@ -195,7 +211,7 @@ It's also proved that:
 
 ## What's only tested
 - What the proofs take as given: tidying spaces and control characters, where a word or a sentence
-  ends (and so that a hyphen doesn't end one), which spellings are the same word, counting a part's
+  ends (and so that a hyphen or a sign doesn't end one), which spellings are the same word, counting a part's
   letters, and the forms, small words and topics.
 - Which line he picks, how it sounds, that a piece has at most nine words, and how many lines follow
   the first.
@@ -204,14 +220,16 @@ It's also proved that:
 - The text around the brackets of `/unpick`, and that they can be told from a scrap's own.
 - The text of each row of `/cart`, and the other messages.
 - Which poems `/poems` lists, and their headings.
-- Cutting a tipped file into scraps, naming them, and that every new paragraph falls in.
+- Cutting a tipped file into scraps, naming them, that every new paragraph falls in, and knowing an
+  older cart's page whose words were cut.
 - The cart's file: that it reads back as it was saved, that damage is noticed, and that it's private
   and open in one run at a time. A simulation kills him, cuts the power and fails the disk as he saves
   a poem or a fix. It's assumed that a disk writes the 52 bytes of the file's header whole or not
   at all.
-- The generated litter, reading and printing at the terminal, and speed on a large paste or cart.
+- The generated litter, reading and printing at the terminal, the warning of a long line there, and
+  speed on a large paste or cart.
 
 Generated nights are checked against the rules from nothing but what's typed and printed. They have
-punctuation, capitals, hyphens, word forms, topics, pastes of several lines, `/sweep`, `/cart`, `/fix`
+punctuation, capitals, hyphens, signs, word forms, topics, pastes of several lines, `/sweep`, `/cart`, `/fix`
 and the litter, and some run to a week on one cart. Each answer is set beside a search of every pair of
 three-word pieces.
