@@ -1,4 +1,5 @@
 // These tests run the real main on a simulated machine.
+import codec
 import server/scenarios {
   CommandResult, becomes_true, read_file, run_command, start_command, write_file,
 }
@@ -613,6 +614,217 @@ test "a fix lasts from night to night, and leaves pages and headings alone" with
               [rain at noon]
 
         He touches his cap, and wheels 3 scraps off into the dark.
+
+        """,
+    )
+  })
+}
+
+// Goes on both from the first night as it was just run, and from the cart that it left when he
+// still cut words at "&" and left off a number's sign.
+fn also_from_older(cart: Str, older: Str) {
+  if each(false, true) {
+    write_file(cart, codec.from_base64(older) else panic("not base64"))
+  }
+}
+
+const older_rooms = """
+  VGhlIG5pZ2h0IHN3ZWVwZXIncyBjYXJ0LCBmb3JtYXQgMQpOAAAAAAAAAIHfW4QAs6eoyIWEEVwZSbLYxyLrYGBgYAGFhBFc
+  GUmy2Mci66ECFzKLjsAWK4IjLz32QGRjRWNoZWFwQSAAY0FCQSYAY0FCQSAAY0Vyb29tc0AAYGBgAQ==
+  """
+
+test "a scrap of any age doesn't repeat three words of a newer line" with scenarios {
+  with_tool(() => {
+    expect_night(
+      "--cart rooms.cart --scraps 0",
+      "/paste cheap B&B rooms\n",
+      """
+        The shops have shut. A sweeper stops his cart beside you, with 0 scraps in it.
+        Tell him about your day, or type /help.
+
+
+        (1 picked up, 1 in the cart)
+
+        He touches his cap, and wheels 1 scrap off into the dark.
+
+        """,
+    )
+
+    also_from_older("rooms.cart", older_rooms)
+    expect_night(
+      "--cart rooms.cart --scraps 0",
+      "/paste damp cheap B&B\n/paste B&B rooms flooded\nRain.\n/paste rooms to let\nRooms.\n",
+      """
+        The shops have shut. A sweeper stops his cart beside you, with 1 scrap in it.
+        He knows you. This is night 2.
+        Tell him about your day, or type /help.
+
+
+        (1 picked up, 2 in the cart)
+
+
+        (1 picked up, 3 in the cart)
+
+
+           1  damp cheap B&B rooms flooded
+
+        (2 used, 1 of yours picked up, 2 in the cart)
+
+
+        (1 picked up, 3 in the cart)
+
+
+        "I've a little on that," he says, "but nothing that will join up."
+        (0 used, 1 of yours picked up, 4 in the cart)
+
+        He touches his cap, and wheels 4 scraps off into the dark.
+
+        """,
+    )
+  })
+}
+
+const older_signs = """
+  VGhlIG5pZ2h0IHN3ZWVwZXIncyBjYXJ0LCBmb3JtYXQgMQqAAAAAAAAAAAB2K+EA0GjdjoWEEVwZSbLYxyLrYGBgYAGFhBFc
+  GUmy2Mci66ECFzKLjsAWK4IjLz32QsKjY2NBNUEgAGNDZm9yQSAAY0RyYWluQABgYGABhYQRXBlJstjHIuuhAhcyi47AFiuC
+  Iy899kBjY0RyYWluQSAAY0Vjb3N0c0EgAGNCNTBBJQBgYGAB
+  """
+
+test "a number in a scrap of any age has its sign, in a line and when that's unpicked"
+    with scenarios {
+  with_tool(() => {
+    expect_night(
+      "--cart signs.cart --scraps 0",
+      "/paste £5 for rain\n/paste rain costs 50%\n",
+      """
+        The shops have shut. A sweeper stops his cart beside you, with 0 scraps in it.
+        Tell him about your day, or type /help.
+
+
+        (1 picked up, 1 in the cart)
+
+
+        (1 picked up, 2 in the cart)
+
+        He touches his cap, and wheels 2 scraps off into the dark.
+
+        """,
+    )
+
+    also_from_older("signs.cart", older_signs)
+    expect_night(
+      "--cart signs.cart --scraps 0",
+      "Rain.\n",
+      """
+        The shops have shut. A sweeper stops his cart beside you, with 2 scraps in it.
+        He knows you. This is night 2.
+        Tell him about your day, or type /help.
+
+
+           1  £5 for rain costs 50%
+
+        (2 used, 1 of yours picked up, 1 in the cart)
+
+        He touches his cap, and wheels 1 scrap off into the dark.
+
+        """,
+    )
+
+    expect_night(
+      "--cart signs.cart --scraps 0",
+      "/unpick 1\n",
+      """
+        The shops have shut. A sweeper stops his cart beside you, with 1 scrap in it.
+        He knows you. This is night 3.
+        Tell him about your day, or type /help.
+
+
+           1  £5 for rain costs 50%
+
+        It starts in scrap 1, something you pasted in:
+              [£5 for rain]
+        and turns on "rain" into scrap 2, something you pasted in:
+              [rain costs 50%]
+
+        He touches his cap, and wheels 1 scrap off into the dark.
+
+        """,
+    )
+  })
+}
+
+const older_pages = """
+  VGhlIG5pZ2h0IHN3ZWVwZXIncyBjYXJ0LCBmb3JtYXQgMQqDAAAAAAAAAARDVkAAWC9vZYWEEVwZSbLYxyLroQIXMouOwSt7
+  SW5vdGVzLnR4dIIjLz32QGRjQ3RlYUEgAGNCYXRBIABjQjIwQsKwAGNBQ0AAYGBgAYWEEVwZSbLYxyLroQIXMouOwBYrgiMv
+  PfZAZWNCd2VBIABjQXJBIABjQmluQSAAY0FSQSYAY0FEQABgYGAB
+  """
+
+test "a page of any age is tipped in once, and no join or fix takes a part of a word"
+    with scenarios {
+  with_tool(() => {
+    write_file("notes.txt", "tea at 20°C\n")
+    expect_night(
+      "--cart pages.cart --scraps 0 --tip notes.txt",
+      "/paste we r in R&D\n",
+      """
+        The shops have shut. A sweeper stops his cart beside you, with 1 scrap in it.
+        Tell him about your day, or type /help.
+
+
+        (1 picked up, 2 in the cart)
+
+        He touches his cap, and wheels 2 scraps off into the dark.
+
+        """,
+    )
+
+    also_from_older("pages.cart", older_pages)
+    expect_night(
+      "--cart pages.cart --scraps 0 --tip notes.txt",
+      "/fix r are\n/paste 20°C by noon\n20°C.\n",
+      """
+        The shops have shut. A sweeper stops his cart beside you, with 2 scraps in it.
+        He knows you. This is night 2.
+        Tell him about your day, or type /help.
+
+
+        (1 fixed, 2 in the cart)
+
+
+        (1 picked up, 3 in the cart)
+
+
+           1  tea at 20°C by noon
+
+        (2 used, 1 of yours picked up, 2 in the cart)
+
+        He touches his cap, and wheels 2 scraps off into the dark.
+
+        """,
+    )
+
+    expect_night(
+      "--cart pages.cart --scraps 0 --tip notes.txt",
+      "/cart\n/unpick 1\n",
+      """
+        The shops have shut. A sweeper stops his cart beside you, with 2 scraps in it.
+        He knows you. This is night 3.
+        Tell him about your day, or type /help.
+
+
+           2  something you pasted in: we are in R&D
+           4  something you said: 20°C.
+        (2 in the cart)
+
+
+           1  tea at 20°C by noon
+
+        It starts in scrap 1, a page of notes.txt:
+              [tea at 20°C]
+        and turns on "20°C" into scrap 3, something you pasted in:
+              [20°C by noon]
+
+        He touches his cap, and wheels 2 scraps off into the dark.
 
         """,
     )
