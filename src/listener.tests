@@ -1,6 +1,7 @@
 // Sits beside the sweeper, and checks the rules against nothing but what's typed and printed. It
 // shares no code with him, so it has its own idea of words and of what touches on what.
 import unicode
+import ./helpers { cut_as_before }
 import ./memory { Extent, Memory }
 import ./night { Night }
 
@@ -68,10 +69,15 @@ pub fn Listener.new(seed: u64 = 0, litter: Size = 0) -> Listener {
   listener
 }
 
-// Says good night, and comes back the next. The listener forgets nothing, and nor should he.
-pub fn Listener.come_back(edit self, seed: u64 = 0, litter: Size = 0) {
+// Says good night, and comes back the next. The listener forgets nothing, and nor should he. With
+// `is_older`, the unused scraps come back cut into words as an older program would have left them.
+pub fn Listener.come_back(edit self, seed: u64 = 0, litter: Size = 0, is_older: Bool = false) {
   @say_good_night()
   expect @kept.add(@night.memory_since(@kept.extent())) and @kept == @night.memory_since(Extent {})
+  for at, edit scrap in @kept.scraps {
+    if is_older and not @used.has(at) { scrap.passage = cut_as_before(scrap.passage) }
+  }
+
   @night = Night.after(@kept, seed, litter) else panic("he refused his own memory")
   @nights += 1
   @note_litter(litter)

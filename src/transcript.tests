@@ -102,10 +102,16 @@ fn paragraph(edit rng: random.Rng) -> List<Text> {
   }
 }
 
-fn play_at_random(seed: u64, steps: Size, litter: Size = 0, nights: Size = 1) -> Listener {
+fn play_at_random(
+  seed: u64,
+  steps: Size,
+  litter: Size = 0,
+  nights: Size = 1,
+  is_older: Bool = false,
+) -> Listener {
   var rng = random.new(seed), listener = Listener(seed, litter)
   for step in 0..steps * nights {
-    if step > 0 and step % steps == 0 { listener.come_back(seed, litter) }
+    if step > 0 and step % steps == 0 { listener.come_back(seed, litter, is_older) }
     if litter > 0 and rng.chance(0.1) { listener.sweep() }
     if rng.chance(0.3) { listener.fix(any_word(edit rng), any_word(edit rng)) }
 
@@ -133,6 +139,15 @@ test "any night among the litter keeps the rules" (seed: u64) {
 
 test "a week on one cart keeps the rules, though the same litter comes every night" {
   expect play_at_random(u64(each(0..3)), 8, litter: each(0, 30), nights: 7).unpicked.size >= 10
+}
+
+test "any nights keep the rules, though an older program cut their scraps into words" (seed: u64) {
+  _ = play_at_random(seed, 4, nights: 3, is_older: true)
+}
+
+test "a week keeps the rules, though an older program cut its scraps and litter into words" {
+  listener = play_at_random(u64(each(0..3)), 8, litter: each(0, 30), nights: 7, is_older: true)
+  expect listener.unpicked.size >= 10
 }
 
 test "the litter on a topic runs out, and sweeping brings more" {
