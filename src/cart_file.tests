@@ -307,3 +307,12 @@ test "he doesn't repeat three words from a line whose words were cut" with scena
     expect visit("/paste rain at 50%\n/paste 50% of rain\nRain.\n").contains("   3  ")
   })
 }
+
+test "he doesn't repeat three words from a line where a fix left two touching" with scenarios {
+  with_tool(() => {
+    first = visit("/paste at 4,teh rain\n/fix teh 5\n/paste rain by noon\nRain.\n")
+    expect first.contains("   1  at 4,5 rain by noon\n")
+    expect visit("/paste at 4,5 rain\n/paste rain all day\nRain.\n")
+      .contains("nothing that will join up")
+  })
+}
