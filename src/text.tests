@@ -1,3 +1,5 @@
+import ./helpers { cut_as_before }
+
 fn keys(writing: Str) -> List<Text> { read(writing).words.map(word => word.key) }
 
 fn sentences(writing: Str) -> List<Text> {
@@ -187,6 +189,23 @@ test "a word that an older cart has cut is whole when it's read again" {
   expect Passage { opening: "$", words: read("5").words }.reread() == read("$5")
 }
 
+fn expect_reread(passage: Passage) {
+  afresh = read(in_full(passage))
+  is_the_same = afresh.words.map(word => word.spelling) == passage.words.map(word => word.spelling)
+  expect passage.reread() == if is_the_same { none } else { afresh }
+  expect afresh.reread() is none
+}
+
+test "an older passage is read again just when its words would differ, whatever marks it has" {
+  shape = each("aMb", "M7 at\n7M", "£7M£7", "7%M7", "M$7M", "at M7°M")
+  for run in runs_of_marks() { expect_reread(cut_as_before(read(shape.replace("M", run)))) }
+}
+
+test "a passage that's read again isn't tidied again" {
+  older = cut_as_before(read("Oh. \u{feff}A B&B. Yes").sentences()[1])
+  expect older.reread().map(in_full) == "\u{feff}A B&B. "
+}
+
 fn respelled(writing: Str, wrong: Str, right: Str) -> Passage {
   var passage = read(writing)
   passage.respell(read(wrong).words[0], read(right).words[0])
@@ -217,4 +236,14 @@ test "a word that's respelled beside any signs reads as if it had been typed tha
 test "respelling doesn't merge a word with the one beside it" {
   expect respelled("4,teh", "teh", "5").keys() == ["4", "5"]
   expect respelled("teh%teh", "teh", "5").keys() == ["5%", "5"]
+}
+
+test "a fixed passage is read again just when its words would differ, whatever the fix touches" {
+  marks: List<Text> = ["", ",", ":", "%", "£", "-", ".", " ", "\u{ad}", "\u{301}"]
+  (shape, right) = (each("4Mteh", "tehM4", "aMtehM", "MtehMteh"), each("5", "five", "£5"))
+  for first in marks {
+    for rest in marks.flat_map(second => marks.map(third => second + third)) {
+      expect_reread(respelled(shape.replace("M", first + rest), "teh", right))
+    }
+  }
 }
