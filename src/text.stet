@@ -45,7 +45,14 @@ pub fn read(writing: Str) -> Passage {
   // Joins compare keys, so a key has to be that of the word that's printed.
   claim every word in result.words { word.key == key_of(word.spelling) }
 
-  chars = tidy(writing).char_list()
+  cut_into_words(tidy(writing))
+}
+
+fn cut_into_words(writing: Str) -> Passage {
+  claim as_written(result) == writing
+  claim every word in result.words { word.key == key_of(word.spelling) }
+
+  chars = writing.char_list()
   var passage = Passage { opening: "", words: [] }, was_in_word = false
   for at, char in chars {
     invariant as_written(passage) == encoded(chars[..at])
@@ -64,7 +71,7 @@ pub fn read(writing: Str) -> Passage {
   }
 
   proof encodes_back(chars)
-  proof utf8_back(encoded(chars), tidy(writing))
+  proof utf8_back(encoded(chars), writing)
   passage.label_words()
   passage
 }
@@ -260,16 +267,46 @@ fn part_gap(gap: Str) -> (Str, Str) {
 
 pub fn Passage.keys(self) -> List<Text> { @words.map(word => word.key) }
 
-// An older cart has words such as "B&B" and "£5" cut at their marks. Returns the passage as he'd
-// read it now, or none if it has no such marks.
+// An older cart has words such as "B&B" and "£5" cut at their marks, and a fix can leave "4,5" as
+// two. Returns the passage as he'd read it now, or none if that has the same words.
 pub fn Passage.reread(self) -> Passage? {
-  if not may_cut_word(@opening) and not @words.any(word => may_cut_word(word.gap)) { return none }
+  claim if result is some(passage) { as_written(passage) == as_written(self) }
 
-  read(@writing())
+  if not @has_cut_word() { return none }
+
+  var writing = copy @opening
+  for word in @words {
+    writing.add(word.spelling)
+    writing.add(word.gap)
+  }
+
+  cut_into_words(writing)
 }
 
-fn may_cut_word(marks: Str) -> Bool {
-  not marks.is_ascii() or marks.find_in(ascii_set("&-%$")) is not none
+// All that was ever in a word still is, so he need only look between them.
+fn Passage.has_cut_word(self) -> Bool {
+  var before: Str = "", marks: Str = @opening
+  for word in @words {
+    if is_cut_at(marks, before, word.spelling) { return true }
+
+    (before, marks) = (word.spelling[..], word.gap[..])
+  }
+
+  is_cut_at(marks, before, "")
+}
+
+// Returns true if the words on either side would take in any of these marks, or run together.
+fn is_cut_at(marks: Str, before: Str, after: Str) -> Bool {
+  if marks == " " { return false }  // This only saves time.
+  if marks.is_empty() { return not before.is_empty() and not after.is_empty() }
+
+  chars = "{before}{marks}{after}".char_list()
+  start = before.char_count()
+  for at in start..start + marks.char_count() {
+    if is_in_word(chars, at, follows_word: at == start and start > 0) { return true }
+  }
+
+  false
 }
 
 // Puts `right` in place of each word that's the same as `wrong`.
@@ -408,7 +445,7 @@ spec fn is_one_sentence(words: [Word]) -> Bool {
   words.size > 0 and every word in words[..words.size - 1] { not word.ends_sentence }
 }
 
-spec fn as_written(passage: Passage) -> [u8] {
+pub spec fn as_written(passage: Passage) -> [u8] {
   passage.opening.bytes + passage.words.flat_map(word => word.spelling.bytes + word.gap.bytes)
 }
 
