@@ -1,28 +1,25 @@
 # Notes
 
 ## Open questions about the spec
-- Is a hyphen with a mark on both sides inside a word, as in "rockin'-'n'-rollin'"? The ticket says "an
-  apostrophe or a period beside it". He takes it to be, since rule 7 forbids cutting a word there.
-- Should an older cart's unused scraps be cut into words afresh? They aren't, as the ticket allows. So
-  rules 3 and 7 go by such a scrap's old words, and it can repeat three words of a newer line if one of
-  them is a word such as "B&B" or "£5".
-- Is a warning enough for rule 12? He can't give one for a line that the terminal cut off and that I
-  then rubbed out to 4,000 bytes or fewer. Only a line editor of his own would close that gap.
+- Should two words that a fix leaves touching be one at once? The ticket allows that only from the next
+  night on. So on the night of `/fix teh 5`, "at 4,teh rain" is four words, and he can say them though
+  an earlier line had the three words "at 4,5 rain". Merging them at once would go against rule 10.
 
 ## Rules that must always hold
 1. He never makes words up: every piece is an unbroken run of words from a real scrap.
 2. Every line turns from one scrap into another, on a word that both contain. A line break isn't a
    join: each line has one join, and the next starts afresh.
-3. On one cart I never hear the same stretch twice, in one line or in two, however the nights ended.
-   A stretch is any three words in a row of a line as it's said, with the shared word once, so it may
-   lie inside a piece or across the join. Capitals, punctuation and which scrap it came from make no
-   difference. It never runs from one line into the next.
+3. On one cart I never hear the same stretch twice, in one line or in two, however the nights ended and
+   however old its scraps are. A stretch is any three words in a row of a line as it's said, with the
+   shared word once, so it may lie inside a piece or across the join. Capitals, punctuation and which
+   scrap it came from make no difference. It never runs from one line into the next.
 4. A scrap leaves the cart, whole, when it's used, and only then. It stays used on every later night,
    however the nights ended. My own sentences fall in.
 5. Every scrap in a poem touches on what I said. When none remains he says so, and he never says so
    while one does. He says that nothing will join up only when these rules allow no line.
 6. Any line can be unpicked, and shows the scraps that it really came from. Every line that I've seen
-   is there on every later night of its cart, and unpicks the same way.
+   is there on every later night of its cart, and unpicks the same way, even if it was made from an
+   older scrap and he was killed straight after saying it.
 7. Neither a line of his nor a fix takes just a part of a word, so he never cuts one at its hyphen, or
    turns on a part of one. It's one word in joins, in stretches, in a piece's length and in `/unpick`.
 8. With `--cart`, whatever he has printed is already kept, even if he's killed straight afterward, and
@@ -35,9 +32,15 @@
     alone.
 11. With `--cart`, a fix that he has answered is still there on every later night, however this one
     ended.
-12. He never loses the end of a line that I give him without telling me.
+12. He never loses the end of a line that I give him without telling me, up to this limit: at a
+    terminal he warns of any line that reaches him with more than 4,000 bytes. He can't tell that one
+    was cut off if I then rubbed it out to that or fewer, or if the terminal holds no more than that.
 13. `/fix` neither changes nor counts a used scrap.
-14. An older cart still opens, and every line in it reads and unpicks as it did.
+14. A cart from any earlier program still opens, and every line in it reads and unpicks as it did, even
+    one in which that program repeated itself. Its used scraps stay as they are.
+15. An older cart's unused scraps go by today's words, whatever their source: in joins, stretches, what
+    they touch on, `/fix` and `/unpick`. Each keeps its number, its source and its text, and a page
+    isn't tipped in twice.
 
 ## Other rules
 - A scrap touches on what you said if it has a form of one of your words, or a word from the same
@@ -50,6 +53,7 @@
   beside a hyphen is in neither part, so "dogs'-home" touches on "dog".
 - A sign that touches a digit holds a word together as the digit would, so "20°C" and "50%-off" are
   one word each. The "$" of "$.50" touches none, and is punctuation.
+- A hyphen with a mark on both sides, as in "rockin'-'n'-rollin'", is inside a word.
 - The hyphens are "-", U+2010 and U+2011. A soft hyphen is an invisible character, and makes no parts.
 - He doesn't tell a word's meanings apart, so "I had to leave" touches on gardens, through "leaves".
 - A word's forms are those with -s, -ed or -ing, its contractions, and any in words/forms.txt. That
@@ -82,8 +86,8 @@
   is text, even `/done` or `/quit`. Their scraps are "a page of" the file's name, without its folders.
 - A tipped paragraph is skipped if any tipped scrap, used or not, has the same words in the same order,
   as joins compare them. That includes one from earlier in the same file, but no other kind of scrap.
-- An older cart's lines and tipped pages count for rule 3 and for skipping a paragraph both as they
-  were cut into words, and as he'd read them now.
+- Lines count for rule 3, and used pages for skipping a paragraph, both as they were cut into words and
+  as he'd read them now. An unused page counts only as he reads it now.
 - A cart's file is damaged if any of it has been changed or cut off, or something has been added to it.
   What a save that was interrupted left at its end isn't damage, and is dropped.
 - An empty file that becomes a cart is made private, as a missing one is. After that he leaves its
@@ -94,7 +98,10 @@
   scrap in the cart that I said or pasted and that has OLD, even if it was already spelled as NEW.
 - OLD and NEW must each be one word with no marks around it, so "e.g" will do, but not "e.g.".
 - A fix is done once. It doesn't reach what I type later, or the heading of a poem.
-- A fix never parts or merges words or scraps. "4,teh" is still two words after `/fix teh 5`, and a
-  sentence that ended at a mistyped "Dr." is still a scrap of its own.
+- Two words that a fix left touching do count as one from the next night on, if their scrap is unused
+  and they'd be one if typed. So "4,teh" is two words for the rest of the night of `/fix teh 5`, and
+  then the word "4,5".
+- Scraps are never parted or merged. A sentence that ended at a mistyped "Dr.", or that an older program
+  ended inside "U.S.-based", is still a scrap of its own.
 - A fix that puts a digit beside a sign makes that sign part of the word, so "5O%" is the word "50%"
   after `/fix 5O 50`.

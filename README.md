@@ -80,7 +80,9 @@ He has these limits too:
 OLD matches the very same word in any capitals, within the limits above, so "tom" matches "TOM", but
 not "Tom's" or "tomato". NEW goes in exactly as you type it, so `/fix tom Tom` mends a capital. It
 reaches what you said or pasted on any night, and leaves his litter, tipped pages and the headings of
-poems alone. It does reach into e-mail and web addresses, such as tom@example.com.
+poems alone. It does reach into e-mail and web addresses, such as tom@example.com. Two words that
+it leaves touching, as in "4,teh" after `/fix teh 5`, are one from the next night on. Until then they're
+two, so he can say them where you've already heard the one word "4,5".
 
 **A scrap that he has already used isn't fixed or counted,** because a line that you've heard always
 unpicks the same way. So the old word can still show in `/poems` and `/unpick`, but he never makes a
@@ -144,10 +146,10 @@ skipped, so you can tip a growing diary every night. **The diary needs blank lin
 or it's one paragraph, and falls in whole each time. A tipped file must be UTF-8, or it falls in
 garbled.
 
-**An older cart's scraps stay cut into words as they were.** If one fell in before he read "B&B" or
-"£5" as one word, a line or a fix can still take a part of such a word from it, and it can repeat three
-words of a newer line that include one. The cart's lines read and unpick as they did, and a newer scrap
-won't repeat what you heard in them.
+**An older cart's unused scraps go by today's words.** If one fell in before he read "B&B" or "£5" as
+one word, he cuts it into words afresh as the night begins, and adds that copy to the file. It keeps its
+number, its source and its text. The cart's lines read and unpick as they did, and he won't repeat what
+you heard in them.
 
 ## What's proved
 The rules below share three gaps, which are only tested:

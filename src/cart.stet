@@ -60,7 +60,7 @@ pub type Cart {
   claim every stretch in @said {
     any line in @lines { stretches_in(line).has(stretch) }
   }
-  // `reread` has the stretches of an older cart's lines, as he'd now part their words.
+  // `reread` has the stretches of the lines whose words he'd now part differently.
   claim every stretch: Stretch { @reread.has(stretch) == is_reread_in(@lines, stretch) }
 
 pub fn Cart.new() -> Cart { Cart {} }
@@ -140,6 +140,20 @@ pub fn Cart.fix(edit self, wrong: Word, right: Word) -> List<Size> {
   }
 
   fixed
+}
+
+// Cuts the unused scraps into words as he would now, and returns the positions of those that
+// changed. A used scrap is left alone, or its line would no longer unpick as it did.
+pub fn Cart.recut(edit self) -> List<Size> {
+  var recut = List<Size>()
+  for at in 0..@scraps.size {
+    if not @used.has(at) and @scraps[at].passage.reread() is some(passage) {
+      @scraps[at].passage = passage
+      recut.push(at)
+    }
+  }
+
+  recut
 }
 
 // Adds the line to the cart's, and takes its scraps out of the cart. Returns false, and changes

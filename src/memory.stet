@@ -1,5 +1,5 @@
 // What he remembers from one night to the next. It's kept a part at a time, and each part has
-// what's new, and any older scraps that were fixed.
+// what's new, and any older scraps that were fixed or recut.
 import bytes { Bytes }
 import ./cart { Line, Scrap }
 import ./text { Passage }
@@ -27,7 +27,7 @@ pub data Extent {
   scraps: Size = 0,
   lines: Size = 0,
   poems: Size = 0,
-  fixes: Size = 0,  // how many times a scrap has been fixed tonight
+  fixes: Size = 0,  // how many times a scrap has been fixed or recut tonight
 }
 
 pub fn Memory.extent(self) -> Extent {

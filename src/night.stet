@@ -35,7 +35,7 @@ pub type Night {
   street: Street,
   number: Size,
   poems: List<Poem>,
-  fixed: List<Size> = [],       // the position of each scrap, each time that it was fixed tonight
+  fixed: List<Size> = [],       // each scrap's position, each time that it was fixed or recut
   pasting: List<Text>? = none,  // the lines since /paste, until /done
   pub readonly is_over: Bool = false,
 }
@@ -70,8 +70,10 @@ pub fn Night.after(take past: Memory, seed: u64, litter: Size?) -> Night? {
   Memory { nights, scraps, lines, poems, .. } = take past
   if not memory.are_in_order(poems, lines.size, nights) { return none }
 
-  cart = try Cart.restore(scraps, lines)
-  var night = Night { cart, street: Street(seed), number: try Size.of(nights + 1), poems }
+  // A scrap that's recut is saved as a fixed one is, since its line will go by the new words.
+  var cart = try Cart.restore(scraps, lines)
+  fixed = cart.recut()
+  var night = Night { cart, street: Street(seed), number: try Size.of(nights + 1), poems, fixed }
   night.sweep(litter else if nights == 0 { first_litter } else { later_litter })
   night
 }
