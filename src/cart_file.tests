@@ -308,6 +308,67 @@ test "he doesn't repeat three words from a line whose words were cut" with scena
   })
 }
 
+const to_let = "/paste R&D to let\nR&D.\n"
+
+const to_let_unpicked = """
+     3  we r in R&D to let
+
+  It starts in scrap 8, something you pasted in:
+        [we r in R&D]
+  and turns on "R&D" into scrap 9, something you pasted in:
+        [R&D to let]
+  """
+
+test "a line from an older scrap unpicks the same way after a kill or a power cut" with scenarios {
+  with_tool(() => {
+    write_cart_with_cut_words()
+    sweeper = start_command(on_cart)
+    sweeper.type_text(to_let)
+    expect becomes_true(1s, () => sweeper.stdout().contains("   3  we r in R&D to let"))
+    if each(true, false) { sweeper.signal(:kill) } else { power_loss() }
+
+    for _ in 0..2 { expect visit("/unpick 3").contains(to_let_unpicked) }
+  })
+}
+
+test "whatever fails, an older cart opens again, and unpicks a line that was heard" with scenarios {
+  with_tool(() => {
+    write_cart_with_cut_words()
+    interrupted = simulate(() => run_command(on_cart, input: to_let))
+    power_loss()
+    next = visit("/unpick 3")
+    is_unsaid = next.contains("They go from 1 to 2.") and not interrupted.stdout.contains("to let")
+    expect next.contains(to_let_unpicked) or is_unsaid
+  })
+}
+
+// Its second line was made from a scrap that still had "B&B" as two words.
+const cart_with_a_repeat = """
+  VGhlIG5pZ2h0IHN3ZWVwZXIncyBjYXJ0LCBmb3JtYXQgMQogAgAAAAAAAN/XKV4AXAwzAoWEEVwZSbLYxyLrYGBgYAGFhBFc
+  GUmy2Mci66ECFzKLjsAWK4IjLz32QGRjRWNoZWFwQSAAY0FCQSYAY0FCQSAAY0Vyb29tc0AAYGBgAYWEEVwZSbLYxyLrYGBg
+  YAKFhBFcGUmy2Mci66ECFzKLjsAWK4IjLz32QGNjRGRhbXBBIABjRWNoZWFwQSAAY0NCJkJAAGBgYAKFhBFcGUmy2Mci66EC
+  FzKLjsAWK4IjLz32QGNjQ0ImQkEgAGNFcm9vbXNBIABjR2Zsb29kZWRAAGBgYAKFhBFcGUmy2Mci66ECFzKLjsCgM4IjLz32
+  QGFjRFJhaW5BLgGhBCQf9GG/eRieAQACRVJhaW4uYKECqnlap4P0YUlqPfYAAWNjRGRhbXBBIABjRWNoZWFwQSAAY0NCJkJA
+  AIP0YUlqPfYAAmNjQ0ImQkEgAGNFcm9vbXNBIABjR2Zsb29kZWRAAAKFhBFcGUmy2Mci66ECFzKLjsAWK4IjLz32QGNjRXJv
+  b21zQSAAY0J0b0EgAGNDbGV0QABgYGAChYQRXBlJstjHIuuhAhcyi47AoDOCIy899kBhY0VSb29tc0EuAaEEJB/0Yb95GJ4C
+  AQJGUm9vbXMuYKECqnlap4P0YUlqPfYAAGRjRWNoZWFwQSAAY0FCQSYAY0FCQSAAY0Vyb29tc0AAg/RhSWo99gAEY2NFcm9v
+  bXNBIABjQnRvQSAAY0NsZXRAAAI=
+  """
+
+test "a cart on which he once repeated himself opens, and keeps both lines" with scenarios {
+  with_tool(() => {
+    write_file("my.cart", codec.from_base64(cart_with_a_repeat) else panic("not base64"))
+    expect numbered_lines(visit("/poems"))
+      == ["   1  damp cheap B&B rooms flooded", "   2  cheap B&B rooms to let"]
+    expect visit("/unpick 2").contains("""
+      It starts in scrap 1, something you pasted in:
+            [cheap B&B rooms]
+      and turns on "rooms" into scrap 5, something you pasted in:
+            [rooms to let]
+      """)
+  })
+}
+
 test "he doesn't repeat three words from a line where a fix left two touching" with scenarios {
   with_tool(() => {
     first = visit("/paste at 4,teh rain\n/fix teh 5\n/paste rain by noon\nRain.\n")

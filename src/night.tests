@@ -1,3 +1,5 @@
+import ./helpers { cut_as_before }
+
 // Returns the reply without the blank lines around it.
 fn Night.reply(edit self, typed: Str) -> Text { @hear(typed).join("\n").trim_chars("\n") }
 
@@ -508,4 +510,31 @@ test "a number that a fix puts beside a sign keeps that sign" {
   _ = night.reply_from(["£five for rain", "rain costs 5O%"], "/fix five 5")
   _ = night.reply("/fix 5O 50")
   expect night.reply("Rain.") == one_line(1, "£5 for rain costs 50%", left: 1)
+}
+
+fn Night.next(self) -> Night {
+  Night.after(@memory_since(Extent {}), 1, 0) else panic("he refused his own memory")
+}
+
+test "two words that a fix left touching are one from the next night on" {
+  var first = Night(1, 0)
+  _ = first.reply_from(["at 4,teh"], "/fix teh 5")
+  expect first.reply("/fix 4,5 six") == "(0 fixed, 1 in the cart)"
+
+  var second = first.next()
+  expect second.reply("/fix 5 six") == "(0 fixed, 1 in the cart)"
+  expect second.reply("/fix 4,5 six") == "(1 fixed, 1 in the cart)"
+}
+
+test "an older page is recut once if it's unused, and isn't tipped in again even if it's used" {
+  pages: List<Text> = ["£5 for rain", "rain costs 50%", "tea at 20°C"]
+  var older = Cart()
+  older.gather_all(:page("a"), pages.map(page => cut_as_before(text.read(page))))
+  var first = Night { cart: older, street: Street(1), number: 1, poems: [] }
+  expect first.reply("Rain.") == one_line(1, "5 for rain costs 50", left: 2)
+
+  var second = first.next()
+  second.tip([paper("a", pages.join("\n\n"))])
+  expect second.cart.remaining() == 2
+  expect second.fixed == [2] and second.next().fixed.is_empty()
 }
