@@ -188,9 +188,12 @@ Of one night and the next, it's proved that:
 - He begins a night with every scrap, line and poem that he remembers in its old place. He refuses
   to begin if those lines break the rules above, or the poems don't match them, and no night leaves
   them that way.
+- As a night begins, every scrap keeps its source and its text, and a used one keeps its words too.
+  Each unused one is read again. That this gives it today's words is only tested.
 - While he has a cart's file open, he prints no answer until its save has reported success.
 - When he works out what to save for a line that you typed, he leaves out nothing that it changed.
-  The same is only tested for a night's first litter and pages, and for a paste left open at its end.
+  Nor does he leave out a night's first litter, or a scrap that he has cut afresh. The same is only
+  tested for tipped pages, and for a paste left open at a night's end.
 - Every line is in just one poem, and no poem changes afterward. A poem's lines are shown as he said
   them.
 - No paragraph is tipped in that has the same words as a tipped page that he remembers.
@@ -233,5 +236,5 @@ It's also proved that:
 
 Generated nights are checked against the rules from nothing but what's typed and printed. They have
 punctuation, capitals, hyphens, signs, word forms, topics, pastes of several lines, `/sweep`, `/cart`, `/fix`
-and the litter, and some run to a week on one cart. Each answer is set beside a search of every pair of
-three-word pieces.
+and the litter, and some run to a week on one cart. In some, the unused scraps come back each night cut
+as an older program cut them. Each answer is set beside a search of every pair of three-word pieces.

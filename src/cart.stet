@@ -145,8 +145,17 @@ pub fn Cart.fix(edit self, wrong: Word, right: Word) -> List<Size> {
 // Cuts the unused scraps into words as he would now, and returns the positions of those that
 // changed. A used scrap is left alone, or its line would no longer unpick as it did.
 pub fn Cart.recut(edit self) -> List<Size> {
+  claim @lines == old @lines and @scraps.size == old @scraps.size
+  claim every at, was in old @scraps { is_recut(@lines, at, was, @scraps[at]) }
+  claim every at, was in old @scraps { @scraps[at] == was or result.has(at) }
+
   var recut = List<Size>()
   for at in 0..@scraps.size {
+    invariant @scraps.size == old @scraps.size
+    invariant every later in at..@scraps.size { @scraps[later] == (old @scraps)[later] }
+    invariant every done in 0..at { is_recut(@lines, done, (old @scraps)[done], @scraps[done]) }
+    invariant every done in 0..at { @scraps[done] == (old @scraps)[done] or recut.has(done) }
+
     if not @used.has(at) and @scraps[at].passage.reread() is some(passage) {
       @scraps[at].passage = passage
       recut.push(at)
@@ -383,6 +392,15 @@ spec fn is_fixed_at(at: Int, before: Cart, now: Scrap, wrong: Word, right: Word)
   if not needs_fix(before, at, wrong) { return now == was }
 
   now.source == was.source and text.is_respelled(was.passage, now.passage, wrong, right)
+}
+
+// An unused scrap is as he'd read it now, with its old source and text. A used one hasn't changed.
+pub spec fn is_recut(lines: [Line], at: Int, was: Scrap, now: Scrap) -> Bool {
+  if not is_unused(lines, at) { return now == was }
+
+  now.source == was.source
+    and text.as_written(now.passage) == text.as_written(was.passage)
+    and now.passage == (was.passage.reread() else was.passage)
 }
 
 // The whole head, and then the tail from just after its first word, which the head has ended on.

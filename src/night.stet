@@ -1,6 +1,6 @@
 // One night's conversation. It takes a line that was typed, and returns the lines to print.
 import unicode
-import ./cart { Cart, Scrap, has_fallen_in, is_fixed, keeps_the_rules, to_fix }
+import ./cart { Cart, Scrap, has_fallen_in, is_fixed, is_recut, keeps_the_rules, to_fix }
 import ./memory { Extent, Fix, Memory, Poem }
 import ./poet
 import ./show
@@ -60,9 +60,17 @@ pub fn Night.after(take past: Memory, seed: u64, litter: Size?) -> Night? {
   // It's the next night, and he has every scrap, line and poem in its old place.
   claim if result is some(night) {
     night.number == (old past).nights + 1
-      and (old past).scraps.is_prefix_of(night.cart.scraps)
+      and (old past).scraps.size <= night.cart.scraps.size
+      and every at, was in (old past).scraps {
+        is_recut((old past).lines, at, was, night.cart.scraps[at])
+      }
       and night.cart.lines == (old past).lines
       and night.poems == (old past).poems
+  }
+
+  // Any scrap that has changed is noted, to be saved.
+  claim if result is some(night) {
+    every at, was in (old past).scraps { night.cart.scraps[at] == was or night.fixed.has(at) }
   }
 
   claim (result is not none) == (is_lawful(old past) and (old past).nights < 1 << 56)
@@ -336,6 +344,19 @@ pub fn Night.loses_nothing(take self, typed: Str) -> Bool {
   var night = self, kept = night.memory_since(Extent {})
   earlier = night.extent()
   _ = night.hear(typed)
+  part = night.memory_since(earlier)
+  prove memory.with_fixes(kept.scraps, part.fixes) == night.cart.scraps[..earlier.scraps]
+  kept.add(part) and kept == night.memory_since(Extent {})
+}
+
+// So does adding the part that's saved as a night begins, whichever scraps he has recut.
+pub fn loses_nothing_overnight(take past: Memory, seed: u64, litter: Size?) -> Bool {
+  require past.fixes.is_empty()
+  claim result
+
+  var kept = past
+  night = Night.after(kept, seed, litter) else return true
+  earlier = kept.extent()
   part = night.memory_since(earlier)
   prove memory.with_fixes(kept.scraps, part.fixes) == night.cart.scraps[..earlier.scraps]
   kept.add(part) and kept == night.memory_since(Extent {})
