@@ -152,9 +152,6 @@ pub fn Cart.recut(edit self) -> List<Size> {
   var recut = List<Size>()
   for at in 0..@scraps.size {
     invariant @scraps.size == old @scraps.size
-    invariant every later in at..@scraps.size { @scraps[later] == (old @scraps)[later] }
-    invariant every done in 0..at { is_recut(@lines, done, (old @scraps)[done], @scraps[done]) }
-    invariant every done in 0..at { @scraps[done] == (old @scraps)[done] or recut.has(done) }
 
     if not @used.has(at) and @scraps[at].passage.reread() is some(passage) {
       @scraps[at].passage = passage

@@ -55,6 +55,7 @@ fn cut_into_words(writing: Str) -> Passage {
   chars = writing.char_list()
   var passage = Passage { opening: "", words: [] }, was_in_word = false
   for at, char in chars {
+    // Each character so far has gone into a word or a gap, in order.
     invariant as_written(passage) == encoded(chars[..at])
     invariant if was_in_word { passage.words.last() is some(last) and last.gap.is_empty() }
 
