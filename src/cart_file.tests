@@ -5,29 +5,10 @@ import server/scenarios {
   remove_file, run_command, set_disk_fault, start_command, write_file,
 }
 import tasks
-import ./main
+import ./end_to_end/tool { complaint, expect_refusal, numbered_lines, on_cart, visit, with_tool }
 
-const on_cart = "--cart my.cart --scraps 0"
 const coffee = "/paste the good coffee\n/paste coffee for once\nCoffee.\n"
 const rain = "/paste in the rain\n/paste rain at noon\nRain.\n"
-
-fn with_tool(scene: fn()) { scenarios.run(main.main, autostart: false, scene) }
-
-// Returns what he prints on a night that has to go well.
-fn visit(input: Str) -> Text {
-  night = run_command(on_cart, input: input)
-  expect night.exit_code == 0 and night.stderr == ""
-  night.stdout
-}
-
-fn complaint(reason: Str) -> Text { "sweeper: \"my.cart\": {reason}\n" }
-
-fn expect_refusal(reason: Str) {
-  before = read_file_bytes("my.cart")
-  expect run_command(on_cart, input: rain)
-    == CommandResult { exit_code: 1, stderr: complaint(reason) }
-  expect read_file_bytes("my.cart") == before
-}
 
 fn saved() -> List<u8> { read_file_bytes("my.cart") else panic("there's no cart") }
 
@@ -62,7 +43,7 @@ test "he leaves alone a cart that's damaged" with scenarios {
     changed[changed.size - 1] ^= 1
     for damaged in [changed, copy saved()[..first_night.size], saved() + "\n".bytes] {
       write_file("my.cart", damaged)
-      expect_refusal("the cart is damaged")
+      expect_refusal(on_cart, "my.cart", "the cart is damaged")
     }
   })
 }
@@ -77,14 +58,14 @@ test "he leaves alone a cart that holds a line twice" with scenarios {
     past.poems[0].end = 2
     body = bytes.encode(past)
     write_file("my.cart", Header {}.adding(body).encode() + body)
-    expect_refusal("it holds lines that break his rules")
+    expect_refusal(on_cart, "my.cart", "it holds lines that break his rules")
   })
 }
 
 test "a cart is refused while it's open, and has all he printed once he's killed" with scenarios {
   with_tool(() => {
     sweeper = start_with_coffee()
-    expect_refusal("it's open in another run")
+    expect_refusal(on_cart, "my.cart", "it's open in another run")
     if each(true, false) { sweeper.signal(:kill) } else { power_loss() }
 
     next = visit("/poems")
@@ -113,7 +94,7 @@ fn expect_no_answer(sweeper: HostProcess, reason: Str) {
   printed = sweeper.stdout()
   sweeper.type_text("Zithers.\n")
   expect sweeper.wait_for_exit(1s) == 1
-  expect sweeper.stdout() == printed and sweeper.stderr() == complaint(reason)
+  expect sweeper.stdout() == printed and sweeper.stderr() == complaint("my.cart", reason)
 }
 
 test "he gives no answer that he can't save" with scenarios {
@@ -150,10 +131,6 @@ test "he doesn't overwrite what was copied over his cart during the night" with 
   })
 }
 
-fn numbered_lines(printed: Str) -> List<Text> {
-  printed.lines().filter(line => line.starts_with("   ")).map(line => Text(line))
-}
-
 // A later night has each of these lines, and doesn't say it again when given the same scraps.
 fn expect_remembered(heard: [Text]) {
   expect Set.of(heard.map(line => Text(line[6..]))).size == heard.size
@@ -181,7 +158,11 @@ test "of runs that start together on a new cart, each has a night of its own or 
   with_tool(() => {
     runs = simulate(only: [], () => tasks.map_index(3, _ => run_command(on_cart, input: rain)))
     nights = runs.filter(run => run.exit_code == 0)
-    refusal = CommandResult { exit_code: 1, stderr: complaint("it's open in another run") }
+    refusal = CommandResult {
+      exit_code: 1,
+      stderr: complaint("my.cart", "it's open in another run"),
+    }
+
     expect nights.size >= 1 and runs.all(run => run.exit_code == 0 or run == refusal)
     expect visit("").contains("This is night {nights.size + 1}.")
     expect_remembered(nights.flat_map(run => numbered_lines(run.stdout)))

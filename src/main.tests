@@ -3,8 +3,7 @@ import codec
 import server/scenarios {
   CommandResult, becomes_true, read_file, run_command, start_command, write_file,
 }
-
-fn with_tool(scene: fn()) { scenarios.run(main, autostart: false, scene) }
+import ./end_to_end/tool { expect_night, expect_refusal, with_tool }
 
 test "your own sentences fall into the cart, and come back in a later poem" with scenarios {
   with_tool(() => {
@@ -152,21 +151,12 @@ test "tipped files come after the litter, in order, whatever their names and byt
   })
 }
 
-fn expect_refusal(arguments: Str, file: Str, reason: Str) {
-  expect run_command(arguments, input: "Rain.\n")
-    == CommandResult { exit_code: 1, stderr: "sweeper: \"{file}\": {reason}\n" }
-}
-
 test "he won't start if a tipped file can't be read" with scenarios {
   with_tool(() => {
     write_file("paper/notes.txt", "in the rain\n")
     expect_refusal("--tip paper/notes.txt --tip gone.txt", "gone.txt", "no such file or folder")
     expect_refusal("--tip paper", "paper", "it's a folder")
   })
-}
-
-fn expect_night(arguments: Str, input: Str, stdout: Str) {
-  expect run_command(arguments, input: input) == CommandResult { stdout }
 }
 
 test "he remembers scraps, stretches, lines and poems from night to night" with scenarios {
