@@ -7,24 +7,18 @@ import ./end_to_end/tool { expect_night, expect_refusal, with_tool }
 
 test "your own sentences fall into the cart, and come back in a later poem" with scenarios {
   with_tool(() => {
-    input = "I waited in the rain. Rain for the roses!\n\nWhat a storm\n/quit\nunheard\n"
-    stdout = """
-      The shops have shut. A sweeper stops his cart beside you, with 0 scraps in it.
-      Tell him about your day, or type /help.
-
-
+    expect_night("--scraps 0", number: 1, scraps: (0, 1), transcript: """
+      > I waited in the rain. Rain for the roses!
       "Nothing left in the cart touches on that," he says.
       (0 used, 2 of yours picked up, 2 in the cart)
-
-
+      >
+      > What a storm
          1  I waited in the rain for the roses
 
       (2 used, 1 of yours picked up, 1 in the cart)
-
-      He touches his cap, and wheels 1 scrap off into the dark.
-
-      """
-    expect run_command("--scraps 0", input: input) == CommandResult { stdout }
+      > /quit
+      > unheard
+      """)
   })
 }
 
@@ -108,31 +102,20 @@ test "bad options are refused, and bad bytes aren't fatal" with scenarios {
 test "a tipped file makes poems without a cart's file" with scenarios {
   with_tool(() => {
     write_file("notes.txt", "in the rain\n\nrain at noon\n")
-    stdout = """
-      The shops have shut. A sweeper stops his cart beside you, with 2 scraps in it.
-      Tell him about your day, or type /help.
-
-
+    expect_night("--scraps 0 --tip notes.txt", number: 1, scraps: (2, 2), transcript: """
+      > Rain.
          1  in the rain at noon
 
       (2 used, 1 of yours picked up, 1 in the cart)
-
-
+      > Zithers.
       "Nothing left in the cart touches on that," he says.
       (0 used, 1 of yours picked up, 2 in the cart)
-
-
+      > /poems
       Night 1: Rain.
          1  in the rain at noon
-
-
+      > /poems 2
       There's no such night. They go from 1 to 1.
-
-      He touches his cap, and wheels 2 scraps off into the dark.
-
-      """
-    expect run_command("--scraps 0 --tip notes.txt", input: "Rain.\nZithers.\n/poems\n/poems 2\n")
-      == CommandResult { stdout }
+      """)
   })
 }
 
@@ -161,111 +144,67 @@ test "he won't start if a tipped file can't be read" with scenarios {
 
 test "he remembers scraps, stretches, lines and poems from night to night" with scenarios {
   with_tool(() => {
-    expect_night(
-      "--cart my.cart --scraps 0",
-      "/poems\n/paste the good coffee\n/paste coffee for once\nCoffee.\n/paste very good coffee\n/quit\n",
-      """
-        The shops have shut. A sweeper stops his cart beside you, with 0 scraps in it.
-        Tell him about your day, or type /help.
+    expect_night("--cart my.cart --scraps 0", number: 1, scraps: (0, 2), transcript: """
+      > /poems
+      He has no poems to show.
+      > /paste the good coffee
+      (1 picked up, 1 in the cart)
+      > /paste coffee for once
+      (1 picked up, 2 in the cart)
+      > Coffee.
+         1  the good coffee for once
 
+      (2 used, 1 of yours picked up, 1 in the cart)
+      > /paste very good coffee
+      (1 picked up, 2 in the cart)
+      > /quit
+      """)
 
-        He has no poems to show.
+    expect_night("--cart my.cart --scraps 0", number: 2, scraps: (2, 5), transcript: """
+      > /paste coffee for two
+      (1 picked up, 3 in the cart)
+      > Coffee.
+      "I've a little on that," he says, "but nothing that will join up."
+      (0 used, 1 of yours picked up, 4 in the cart)
+      > /paste coffee at noon
+      (1 picked up, 5 in the cart)
+      >   Tired.   More coffee!
+         2  very good coffee at noon
 
+      (2 used, 2 of yours picked up, 5 in the cart)
+      > /unpick 1
+         1  the good coffee for once
 
-        (1 picked up, 1 in the cart)
+      It starts in scrap 1, something you pasted in:
+            [the good coffee]
+      and turns on "coffee" into scrap 2, something you pasted in:
+            [coffee for once]
+      > /cart
+         3  something you said: Coffee.
+         5  something you pasted in: coffee for two
+         6  something you said: Coffee.
+         8  something you said: Tired.
+         9  something you said: More coffee!
+      (5 in the cart)
+      """)
 
+    expect_night("--cart my.cart", number: 3, scraps: (105, 105), transcript: """
+      > /poems
+      Night 1: Coffee.
+         1  the good coffee for once
 
-        (1 picked up, 2 in the cart)
-
-
-           1  the good coffee for once
-
-        (2 used, 1 of yours picked up, 1 in the cart)
-
-
-        (1 picked up, 2 in the cart)
-
-        He touches his cap, and wheels 2 scraps off into the dark.
-
-        """,
-    )
-
-    expect_night(
-      "--cart my.cart --scraps 0",
-      "/paste coffee for two\nCoffee.\n/paste coffee at noon\n  Tired.   More coffee!\n/unpick 1\n/cart\n",
-      """
-        The shops have shut. A sweeper stops his cart beside you, with 2 scraps in it.
-        He knows you. This is night 2.
-        Tell him about your day, or type /help.
-
-
-        (1 picked up, 3 in the cart)
-
-
-        "I've a little on that," he says, "but nothing that will join up."
-        (0 used, 1 of yours picked up, 4 in the cart)
-
-
-        (1 picked up, 5 in the cart)
-
-
-           2  very good coffee at noon
-
-        (2 used, 2 of yours picked up, 5 in the cart)
-
-
-           1  the good coffee for once
-
-        It starts in scrap 1, something you pasted in:
-              [the good coffee]
-        and turns on "coffee" into scrap 2, something you pasted in:
-              [coffee for once]
-
-
-           3  something you said: Coffee.
-           5  something you pasted in: coffee for two
-           6  something you said: Coffee.
-           8  something you said: Tired.
-           9  something you said: More coffee!
-        (5 in the cart)
-
-        He touches his cap, and wheels 5 scraps off into the dark.
-
-        """,
-    )
-
-    expect_night(
-      "--cart my.cart",
-      "/poems\n/poems 2\n/poems 3\n/poems 4\n/poems last\n",
-      """
-        The shops have shut. A sweeper stops his cart beside you, with 105 scraps in it.
-        He knows you. This is night 3.
-        Tell him about your day, or type /help.
-
-
-        Night 1: Coffee.
-           1  the good coffee for once
-
-        Night 2: Tired. More coffee!
-           2  very good coffee at noon
-
-
-        Night 2: Tired. More coffee!
-           2  very good coffee at noon
-
-
-        He has no poems to show.
-
-
-        There's no such night. They go from 1 to 3.
-
-
-        There's no such night. They go from 1 to 3.
-
-        He touches his cap, and wheels 105 scraps off into the dark.
-
-        """,
-    )
+      Night 2: Tired. More coffee!
+         2  very good coffee at noon
+      > /poems 2
+      Night 2: Tired. More coffee!
+         2  very good coffee at noon
+      > /poems 3
+      He has no poems to show.
+      > /poems 4
+      There's no such night. They go from 1 to 3.
+      > /poems last
+      There's no such night. They go from 1 to 3.
+      """)
   })
 }
 
@@ -277,32 +216,25 @@ test "a page is tipped only once in a cart's life, and a night that he refuses i
     write_file("later.txt", "Rain, at noon\n\nsnow by night\n")
     expect_night(
       "--cart tips.cart --scraps 0 --tip paper/notes.txt --tip flyer.txt",
-      "/cart\nRain.\n/unpick\n",
-      """
-        The shops have shut. A sweeper stops his cart beside you, with 3 scraps in it.
-        Tell him about your day, or type /help.
-
-
+      number: 1,
+      scraps: (3, 2),
+      transcript: """
+        > /cart
            1  a page of notes.txt: in the rain
            2  a page of notes.txt: /done / for now
            3  a page of flyer.txt: rain at noon.
         (3 in the cart)
-
-
+        > Rain.
            1  in the rain at noon
 
         (2 used, 1 of yours picked up, 2 in the cart)
-
-
+        > /unpick
            1  in the rain at noon
 
         It starts in scrap 1, a page of notes.txt:
               [in the rain]
         and turns on "rain" into scrap 3, a page of flyer.txt:
               [rain at noon].
-
-        He touches his cap, and wheels 2 scraps off into the dark.
-
         """,
     )
 
@@ -314,28 +246,21 @@ test "a page is tipped only once in a cart's life, and a night that he refuses i
 
     expect_night(
       "--cart tips.cart --scraps 0 --tip paper/notes.txt --tip later.txt",
-      "/cart\n/unpick\n",
-      """
-        The shops have shut. A sweeper stops his cart beside you, with 3 scraps in it.
-        He knows you. This is night 2.
-        Tell him about your day, or type /help.
-
-
+      number: 2,
+      scraps: (3, 3),
+      transcript: """
+        > /cart
            2  a page of notes.txt: /done / for now
            4  something you said: Rain.
            5  a page of later.txt: snow by night
         (3 in the cart)
-
-
+        > /unpick
            1  in the rain at noon
 
         It starts in scrap 1, a page of notes.txt:
               [in the rain]
         and turns on "rain" into scrap 3, a page of flyer.txt:
               [rain at noon].
-
-        He touches his cap, and wheels 3 scraps off into the dark.
-
         """,
     )
   })
@@ -351,174 +276,108 @@ test "he leaves alone a file that isn't a cart" with scenarios {
 
 test "a fixed word is found, joined and said" with scenarios {
   with_tool(() => {
-    expect_night(
-      "--scraps 0",
-      "/paste the good cofee\n/paste coffee for once\n/fix cofee coffee\nCoffee.\n/unpick\n",
-      """
-        The shops have shut. A sweeper stops his cart beside you, with 0 scraps in it.
-        Tell him about your day, or type /help.
+    expect_night("--scraps 0", number: 1, scraps: (0, 1), transcript: """
+      > /paste the good cofee
+      (1 picked up, 1 in the cart)
+      > /paste coffee for once
+      (1 picked up, 2 in the cart)
+      > /fix cofee coffee
+      (1 fixed, 2 in the cart)
+      > Coffee.
+         1  the good coffee for once
 
+      (2 used, 1 of yours picked up, 1 in the cart)
+      > /unpick
+         1  the good coffee for once
 
-        (1 picked up, 1 in the cart)
-
-
-        (1 picked up, 2 in the cart)
-
-
-        (1 fixed, 2 in the cart)
-
-
-           1  the good coffee for once
-
-        (2 used, 1 of yours picked up, 1 in the cart)
-
-
-           1  the good coffee for once
-
-        It starts in scrap 1, something you pasted in:
-              [the good coffee]
-        and turns on "coffee" into scrap 2, something you pasted in:
-              [coffee for once]
-
-        He touches his cap, and wheels 1 scrap off into the dark.
-
-        """,
-    )
+      It starts in scrap 1, something you pasted in:
+            [the good coffee]
+      and turns on "coffee" into scrap 2, something you pasted in:
+            [coffee for once]
+      """)
   })
 }
 
 test "a fix keeps the marks around a word, and is done once" with scenarios {
   with_tool(() => {
-    expect_night(
-      "--scraps 0",
-      "Teh bus, TEH rain! Off to Tehran.\n/paste\n(teh) end\nof teh day\n/done\n"
-        + "/fix TEH the\n/paste teh next day\n/cart\n",
-      """
-        The shops have shut. A sweeper stops his cart beside you, with 0 scraps in it.
-        Tell him about your day, or type /help.
-
-
-        "Nothing left in the cart touches on that," he says.
-        (0 used, 2 of yours picked up, 2 in the cart)
-
-
-        He holds out the shovel. Leave a blank line between scraps, and end with /done.
-
-
-        (1 picked up, 3 in the cart)
-
-
-        (2 fixed, 3 in the cart)
-
-
-        (1 picked up, 4 in the cart)
-
-
-           1  something you said: the bus, the rain!
-           2  something you said: Off to Tehran.
-           3  something you pasted in: (the) end / of the day
-           4  something you pasted in: teh next day
-        (4 in the cart)
-
-        He touches his cap, and wheels 4 scraps off into the dark.
-
-        """,
-    )
+    expect_night("--scraps 0", number: 1, scraps: (0, 4), transcript: """
+      > Teh bus, TEH rain! Off to Tehran.
+      "Nothing left in the cart touches on that," he says.
+      (0 used, 2 of yours picked up, 2 in the cart)
+      > /paste
+      He holds out the shovel. Leave a blank line between scraps, and end with /done.
+      > (teh) end
+      > of teh day
+      > /done
+      (1 picked up, 3 in the cart)
+      > /fix TEH the
+      (2 fixed, 3 in the cart)
+      > /paste teh next day
+      (1 picked up, 4 in the cart)
+      > /cart
+         1  something you said: the bus, the rain!
+         2  something you said: Off to Tehran.
+         3  something you pasted in: (the) end / of the day
+         4  something you pasted in: teh next day
+      (4 in the cart)
+      """)
   })
 }
 
 test "a fix matches the very same word, and spells it as typed" with scenarios {
   with_tool(() => {
-    expect_night(
-      "--scraps 0",
-      "/paste tom and Tom's tomato\n/paste it’s Tom.\n/fix tom Tom\n/fix it's It's\n"
-        + "/fix zither lute\n/cart\n/fix tom Sam\nTom.\n/cart\n",
-      """
-        The shops have shut. A sweeper stops his cart beside you, with 0 scraps in it.
-        Tell him about your day, or type /help.
-
-
-        (1 picked up, 1 in the cart)
-
-
-        (1 picked up, 2 in the cart)
-
-
-        (2 fixed, 2 in the cart)
-
-
-        (1 fixed, 2 in the cart)
-
-
-        (0 fixed, 2 in the cart)
-
-
-           1  something you pasted in: Tom and Tom's tomato
-           2  something you pasted in: It's Tom.
-        (2 in the cart)
-
-
-        (2 fixed, 2 in the cart)
-
-
-        "I've a little on that," he says, "but nothing that will join up."
-        (0 used, 1 of yours picked up, 3 in the cart)
-
-
-           1  something you pasted in: Sam and Tom's tomato
-           2  something you pasted in: It's Sam.
-           3  something you said: Tom.
-        (3 in the cart)
-
-        He touches his cap, and wheels 3 scraps off into the dark.
-
-        """,
-    )
+    expect_night("--scraps 0", number: 1, scraps: (0, 3), transcript: """
+      > /paste tom and Tom's tomato
+      (1 picked up, 1 in the cart)
+      > /paste it’s Tom.
+      (1 picked up, 2 in the cart)
+      > /fix tom Tom
+      (2 fixed, 2 in the cart)
+      > /fix it's It's
+      (1 fixed, 2 in the cart)
+      > /fix zither lute
+      (0 fixed, 2 in the cart)
+      > /cart
+         1  something you pasted in: Tom and Tom's tomato
+         2  something you pasted in: It's Tom.
+      (2 in the cart)
+      > /fix tom Sam
+      (2 fixed, 2 in the cart)
+      > Tom.
+      "I've a little on that," he says, "but nothing that will join up."
+      (0 used, 1 of yours picked up, 3 in the cart)
+      > /cart
+         1  something you pasted in: Sam and Tom's tomato
+         2  something you pasted in: It's Sam.
+         3  something you said: Tom.
+      (3 in the cart)
+      """)
   })
 }
 
 test "a fix needs two bare words" with scenarios {
   with_tool(() => {
-    expect_night(
-      "--scraps 0",
-      "/paste teh long road\n/fix\n/fix teh\n/fix teh the end\n/fix teh the!\n"
-        + "/fix \"teh\" the\n/fix teh *\n/fix teh this/that\n/cart\n",
-      """
-        The shops have shut. A sweeper stops his cart beside you, with 0 scraps in it.
-        Tell him about your day, or type /help.
-
-
-        (1 picked up, 1 in the cart)
-
-
-        He needs two words, such as /fix teh the.
-
-
-        He needs two words, such as /fix teh the.
-
-
-        He needs two words, such as /fix teh the.
-
-
-        He needs two words, such as /fix teh the.
-
-
-        He needs two words, such as /fix teh the.
-
-
-        He needs two words, such as /fix teh the.
-
-
-        He needs two words, such as /fix teh the.
-
-
-           1  something you pasted in: teh long road
-        (1 in the cart)
-
-        He touches his cap, and wheels 1 scrap off into the dark.
-
-        """,
-    )
+    expect_night("--scraps 0", number: 1, scraps: (0, 1), transcript: """
+      > /paste teh long road
+      (1 picked up, 1 in the cart)
+      > /fix
+      He needs two words, such as /fix teh the.
+      > /fix teh
+      He needs two words, such as /fix teh the.
+      > /fix teh the end
+      He needs two words, such as /fix teh the.
+      > /fix teh the!
+      He needs two words, such as /fix teh the.
+      > /fix "teh" the
+      He needs two words, such as /fix teh the.
+      > /fix teh *
+      He needs two words, such as /fix teh the.
+      > /fix teh this/that
+      He needs two words, such as /fix teh the.
+      > /cart
+         1  something you pasted in: teh long road
+      (1 in the cart)
+      """)
   })
 }
 
@@ -527,86 +386,56 @@ test "a fix lasts from night to night, and leaves pages and headings alone" with
     write_file("notes.txt", "teh old zither\n")
     expect_night(
       "--cart fix.cart --scraps 0 --tip notes.txt",
-      "/paste very good coffee\n/paste coffee for once\nCoffee. In teh rain.\n"
-        + "/paste rian at noon\n/fix teh the\n/poems\n",
-      """
-        The shops have shut. A sweeper stops his cart beside you, with 1 scrap in it.
-        Tell him about your day, or type /help.
-
-
+      number: 1,
+      scraps: (1, 4),
+      transcript: """
+        > /paste very good coffee
         (1 picked up, 2 in the cart)
-
-
+        > /paste coffee for once
         (1 picked up, 3 in the cart)
-
-
+        > Coffee. In teh rain.
            1  very good coffee for once
 
         (2 used, 2 of yours picked up, 3 in the cart)
-
-
+        > /paste rian at noon
         (1 picked up, 4 in the cart)
-
-
+        > /fix teh the
         (1 fixed, 4 in the cart)
-
-
+        > /poems
         Night 1: Coffee. In teh rain.
            1  very good coffee for once
-
-        He touches his cap, and wheels 4 scraps off into the dark.
-
         """,
     )
 
     expect_night(
       "--cart fix.cart --scraps 0 --tip notes.txt",
-      "/fix rian rain\n/cart\nRain.\n",
-      """
-        The shops have shut. A sweeper stops his cart beside you, with 4 scraps in it.
-        He knows you. This is night 2.
-        Tell him about your day, or type /help.
-
-
+      number: 2,
+      scraps: (4, 3),
+      transcript: """
+        > /fix rian rain
         (1 fixed, 4 in the cart)
-
-
+        > /cart
            1  a page of notes.txt: teh old zither
            4  something you said: Coffee.
            5  something you said: In the rain.
            6  something you pasted in: rain at noon
         (4 in the cart)
-
-
+        > Rain.
            2  In the rain at noon
 
         (2 used, 1 of yours picked up, 3 in the cart)
-
-        He touches his cap, and wheels 3 scraps off into the dark.
-
         """,
     )
 
-    expect_night(
-      "--cart fix.cart --scraps 0",
-      "/unpick 2\n",
-      """
-        The shops have shut. A sweeper stops his cart beside you, with 3 scraps in it.
-        He knows you. This is night 3.
-        Tell him about your day, or type /help.
+    expect_night("--cart fix.cart --scraps 0", number: 3, scraps: (3, 3), transcript: """
+      > /unpick 2
+         2  In the rain at noon
 
-
-           2  In the rain at noon
-
-        It starts in scrap 5, something you said:
-              [In the rain].
-        and turns on "rain" into scrap 6, something you pasted in:
-              [rain at noon]
-
-        He touches his cap, and wheels 3 scraps off into the dark.
-
-        """,
-    )
+      It starts in scrap 5, something you said:
+            [In the rain].
+      and turns on "rain" into scrap 6, something you pasted in:
+            [rain at noon]
+      """)
   })
 }
 
@@ -625,52 +454,27 @@ const older_rooms = """
 
 test "a scrap of any age doesn't repeat three words of a newer line" with scenarios {
   with_tool(() => {
-    expect_night(
-      "--cart rooms.cart --scraps 0",
-      "/paste cheap B&B rooms\n",
-      """
-        The shops have shut. A sweeper stops his cart beside you, with 0 scraps in it.
-        Tell him about your day, or type /help.
-
-
-        (1 picked up, 1 in the cart)
-
-        He touches his cap, and wheels 1 scrap off into the dark.
-
-        """,
-    )
+    expect_night("--cart rooms.cart --scraps 0", number: 1, scraps: (0, 1), transcript: """
+      > /paste cheap B&B rooms
+      (1 picked up, 1 in the cart)
+      """)
 
     also_from_older("rooms.cart", older_rooms)
-    expect_night(
-      "--cart rooms.cart --scraps 0",
-      "/paste damp cheap B&B\n/paste B&B rooms flooded\nRain.\n/paste rooms to let\nRooms.\n",
-      """
-        The shops have shut. A sweeper stops his cart beside you, with 1 scrap in it.
-        He knows you. This is night 2.
-        Tell him about your day, or type /help.
+    expect_night("--cart rooms.cart --scraps 0", number: 2, scraps: (1, 4), transcript: """
+      > /paste damp cheap B&B
+      (1 picked up, 2 in the cart)
+      > /paste B&B rooms flooded
+      (1 picked up, 3 in the cart)
+      > Rain.
+         1  damp cheap B&B rooms flooded
 
-
-        (1 picked up, 2 in the cart)
-
-
-        (1 picked up, 3 in the cart)
-
-
-           1  damp cheap B&B rooms flooded
-
-        (2 used, 1 of yours picked up, 2 in the cart)
-
-
-        (1 picked up, 3 in the cart)
-
-
-        "I've a little on that," he says, "but nothing that will join up."
-        (0 used, 1 of yours picked up, 4 in the cart)
-
-        He touches his cap, and wheels 4 scraps off into the dark.
-
-        """,
-    )
+      (2 used, 1 of yours picked up, 2 in the cart)
+      > /paste rooms to let
+      (1 picked up, 3 in the cart)
+      > Rooms.
+      "I've a little on that," he says, "but nothing that will join up."
+      (0 used, 1 of yours picked up, 4 in the cart)
+      """)
   })
 }
 
@@ -683,63 +487,30 @@ const older_signs = """
 test "a number in a scrap of any age has its sign, in a line and when that's unpicked"
     with scenarios {
   with_tool(() => {
-    expect_night(
-      "--cart signs.cart --scraps 0",
-      "/paste £5 for rain\n/paste rain costs 50%\n",
-      """
-        The shops have shut. A sweeper stops his cart beside you, with 0 scraps in it.
-        Tell him about your day, or type /help.
-
-
-        (1 picked up, 1 in the cart)
-
-
-        (1 picked up, 2 in the cart)
-
-        He touches his cap, and wheels 2 scraps off into the dark.
-
-        """,
-    )
+    expect_night("--cart signs.cart --scraps 0", number: 1, scraps: (0, 2), transcript: """
+      > /paste £5 for rain
+      (1 picked up, 1 in the cart)
+      > /paste rain costs 50%
+      (1 picked up, 2 in the cart)
+      """)
 
     also_from_older("signs.cart", older_signs)
-    expect_night(
-      "--cart signs.cart --scraps 0",
-      "Rain.\n",
-      """
-        The shops have shut. A sweeper stops his cart beside you, with 2 scraps in it.
-        He knows you. This is night 2.
-        Tell him about your day, or type /help.
+    expect_night("--cart signs.cart --scraps 0", number: 2, scraps: (2, 1), transcript: """
+      > Rain.
+         1  £5 for rain costs 50%
 
+      (2 used, 1 of yours picked up, 1 in the cart)
+      """)
 
-           1  £5 for rain costs 50%
+    expect_night("--cart signs.cart --scraps 0", number: 3, scraps: (1, 1), transcript: """
+      > /unpick 1
+         1  £5 for rain costs 50%
 
-        (2 used, 1 of yours picked up, 1 in the cart)
-
-        He touches his cap, and wheels 1 scrap off into the dark.
-
-        """,
-    )
-
-    expect_night(
-      "--cart signs.cart --scraps 0",
-      "/unpick 1\n",
-      """
-        The shops have shut. A sweeper stops his cart beside you, with 1 scrap in it.
-        He knows you. This is night 3.
-        Tell him about your day, or type /help.
-
-
-           1  £5 for rain costs 50%
-
-        It starts in scrap 1, something you pasted in:
-              [£5 for rain]
-        and turns on "rain" into scrap 2, something you pasted in:
-              [rain costs 50%]
-
-        He touches his cap, and wheels 1 scrap off into the dark.
-
-        """,
-    )
+      It starts in scrap 1, something you pasted in:
+            [£5 for rain]
+      and turns on "rain" into scrap 2, something you pasted in:
+            [rain costs 50%]
+      """)
   })
 }
 
@@ -755,67 +526,47 @@ test "a page of any age is tipped in once, and no join or fix takes a part of a 
     write_file("notes.txt", "tea at 20°C\n")
     expect_night(
       "--cart pages.cart --scraps 0 --tip notes.txt",
-      "/paste we r in R&D\n",
-      """
-        The shops have shut. A sweeper stops his cart beside you, with 1 scrap in it.
-        Tell him about your day, or type /help.
-
-
+      number: 1,
+      scraps: (1, 2),
+      transcript: """
+        > /paste we r in R&D
         (1 picked up, 2 in the cart)
-
-        He touches his cap, and wheels 2 scraps off into the dark.
-
         """,
     )
 
     also_from_older("pages.cart", older_pages)
     expect_night(
       "--cart pages.cart --scraps 0 --tip notes.txt",
-      "/fix r are\n/paste 20°C by noon\n20°C.\n",
-      """
-        The shops have shut. A sweeper stops his cart beside you, with 2 scraps in it.
-        He knows you. This is night 2.
-        Tell him about your day, or type /help.
-
-
+      number: 2,
+      scraps: (2, 2),
+      transcript: """
+        > /fix r are
         (1 fixed, 2 in the cart)
-
-
+        > /paste 20°C by noon
         (1 picked up, 3 in the cart)
-
-
+        > 20°C.
            1  tea at 20°C by noon
 
         (2 used, 1 of yours picked up, 2 in the cart)
-
-        He touches his cap, and wheels 2 scraps off into the dark.
-
         """,
     )
 
     expect_night(
       "--cart pages.cart --scraps 0 --tip notes.txt",
-      "/cart\n/unpick 1\n",
-      """
-        The shops have shut. A sweeper stops his cart beside you, with 2 scraps in it.
-        He knows you. This is night 3.
-        Tell him about your day, or type /help.
-
-
+      number: 3,
+      scraps: (2, 2),
+      transcript: """
+        > /cart
            2  something you pasted in: we are in R&D
            4  something you said: 20°C.
         (2 in the cart)
-
-
+        > /unpick 1
            1  tea at 20°C by noon
 
         It starts in scrap 1, a page of notes.txt:
               [tea at 20°C]
         and turns on "20°C" into scrap 3, something you pasted in:
               [20°C by noon]
-
-        He touches his cap, and wheels 2 scraps off into the dark.
-
         """,
     )
   })
