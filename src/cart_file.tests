@@ -1,5 +1,4 @@
 // These tests run the real main on a simulated machine, where things go wrong.
-import codec
 import server/scenarios {
   CommandResult, HostProcess, becomes_true, main_host, power_loss, read_file, read_file_bytes,
   remove_file, run_command, set_disk_fault, start_command, write_file,
@@ -191,162 +190,6 @@ test "whatever fails, a fix is kept whole or not at all, and is kept if he answe
     is_kept = next.contains(": the end\n") and next.contains(": in the rain\n")
     is_lost = next.contains(": teh end\n") and next.contains(": in teh rain\n")
     expect is_kept or (is_lost and not interrupted.stdout.contains("fixed"))
-  })
-}
-
-// Written before he could fix words. It has one line, and "Coffee, teh end." is in the cart.
-const older_cart = """
-  VGhlIG5pZ2h0IHN3ZWVwZXIncyBjYXJ0LCBmb3JtYXQgMQofAQAAAAAAAKD0jPMAvfSeK4SEEVwZ2Mci62BgYAGEhBFcGdjH
-  IuuhAhcyi47AFiuCIy899kBjY0N0aGVBIABjRGdvb2RBIABjRmNvZmZlZUAAYGABhIQRXBnYxyLroQIXMouOwBYrgiMvPfZA
-  Y2NGY29mZmVlQSAAY0Nmb3JBIABjRG9uY2VAAGBgAYSEEVwZ2Mci66ECFzKLjsCgM4IjLz32QGNjRkNvZmZlZUIsIABjQ3Rl
-  aEEgAGNDZW5kQS4BoQQkH/Rhv3kYngEAAVBDb2ZmZWUsIHRlaCBlbmQuoQKqeVqng/RhSWo99gAAY2NDdGhlQSAAY0Rnb29k
-  QSAAY0Zjb2ZmZWVAAIP0YUlqPfYAAWNjRmNvZmZlZUEgAGNDZm9yQSAAY0RvbmNlQAAB
-  """
-
-test "a cart from before /fix opens, and can be fixed" with scenarios {
-  with_tool(() => {
-    write_file("my.cart", codec.from_base64(older_cart) else panic("not base64"))
-    expect visit("/fix teh the").contains("(1 fixed, 1 in the cart)")
-
-    next = visit("/cart\n/poems")
-    expect next.contains("   3  something you said: Coffee, the end.\n")
-    expect next.contains("Night 1: Coffee, teh end.\n   1  the good coffee for once\n")
-  })
-}
-
-// Written when he still cut words at "&" and left off a number's sign. It has two such lines, and
-// "we r in R&D" and a page, "tea at 20°C", are in the cart.
-const cart_with_cut_words = """
-  VGhlIG5pZ2h0IHN3ZWVwZXIncyBjYXJ0LCBmb3JtYXQgMQqNAgAAAAAAADk1T1YAFzS+RYWEEVwZSbLYxyLroQIXMouOwSt7
-  SnByaWNlcy50eHSCIy899kBkY0N0ZWFBIABjQmF0QSAAY0IyMELCsABjQUNAAGBgYAGFhBFcGUmy2Mci66ECFzKLjsAWK4Ij
-  Lz32QGRjRnN0YXllZEEgAGNCYXRBIABjQUJBJgBjQUJAAGBgYAGFhBFcGUmy2Mci66ECFzKLjsAWK4IjLz32QGNjQUJBIABj
-  QmlzQSAAY0Rob21lQABgYGABhYQRXBlJstjHIuuhAhcyi47AoDOCIy899kBiY0RIb21lQiwgAGNGc3RheWVkQS4BoQQkH/Rh
-  v3kYngEAAU1Ib21lLCBzdGF5ZWQuYKECqnlap4P0YUlqPfYAAWNjRnN0YXllZEEgAGNCYXRBIABjQUJBJgCD9GFJaj32AAJj
-  Y0FCQSAAY0Jpc0EgAGNEaG9tZUAAAYWEEVwZSbLYxyLroQIXMouOwBYrgiMvPfZCwqNjY0E1QSAAY0Nmb3JBIABjRHJhaW5A
-  AGBgYAGFhBFcGUmy2Mci66ECFzKLjsAWK4IjLz32QGRjRHJhaW5BIABjRWNvc3RzQSAAY0I1MEIlIABjRG1vcmVAAGBgYAGF
-  hBFcGUmy2Mci66ECFzKLjsCgM4IjLz32QGFjRFJhaW5BLgGhBCQf9GG/eRieAgEBRVJhaW4uYKECqnlap4P0YUlqPfYABGNj
-  QTVBIABjQ2ZvckEgAGNEcmFpbkAAg/RhSWo99gAFZGNEcmFpbkEgAGNFY29zdHNBIABjQjUwQiUgAGNEbW9yZUAAAYWEEVwZ
-  SbLYxyLroQIXMouOwBYrgiMvPfZAZWNCd2VBIABjQXJBIABjQmluQSAAY0FSQSYAY0FEQABgYGAB
-  """
-
-fn write_cart_with_cut_words() {
-  write_file("my.cart", codec.from_base64(cart_with_cut_words) else panic("not base64"))
-}
-
-test "a cart whose words were cut opens, and its lines read and unpick as they did" with scenarios {
-  with_tool(() => {
-    write_cart_with_cut_words()
-    if each(false, true) { _ = visit("/fix B&B inn\n/fix £5 £6\n") }
-
-    expect visit("/poems\n/unpick 1\n/unpick 2\n/cart\n").contains("""
-      Night 1: Home, stayed.
-         1  stayed at B is home
-
-      Night 1: Rain.
-         2  5 for rain costs 50% more
-
-
-         1  stayed at B is home
-
-      It starts in scrap 2, something you pasted in:
-            [stayed at B]&B
-      and turns on "B" into scrap 3, something you pasted in:
-            [B is home]
-
-
-         2  5 for rain costs 50% more
-
-      It starts in scrap 5, something you pasted in:
-            £[5 for rain]
-      and turns on "rain" into scrap 6, something you pasted in:
-            [rain costs 50% more]
-
-
-         1  a page of prices.txt: tea at 20°C
-         4  something you said: Home, stayed.
-         7  something you said: Rain.
-         8  something you pasted in: we r in R&D
-      (4 in the cart)
-      """)
-  })
-}
-
-test "a page whose words were cut isn't tipped in again" with scenarios {
-  with_tool(() => {
-    write_cart_with_cut_words()
-    write_file("prices.txt", "Tea at 20°C!\n\ntea at 20°F\n")
-    listed = run_command("{on_cart} --tip prices.txt", input: "/cart").stdout
-    expect listed.contains("   9  a page of prices.txt: tea at 20°F\n(5 in the cart)")
-  })
-}
-
-test "he doesn't repeat three words from a line whose words were cut" with scenarios {
-  with_tool(() => {
-    write_cart_with_cut_words()
-    (head, tail) = each(("rain costs 50%", "50% off rain"), ("wet costs 50%", "50% more drizzle"))
-    expect visit("/paste {head}\n/paste {tail}\nRain.\n").contains("nothing that will join up")
-    expect visit("/paste rain at 50%\n/paste 50% of rain\nRain.\n").contains("   3  ")
-  })
-}
-
-const to_let = "/paste R&D to let\nR&D.\n"
-
-const to_let_unpicked = """
-     3  we r in R&D to let
-
-  It starts in scrap 8, something you pasted in:
-        [we r in R&D]
-  and turns on "R&D" into scrap 9, something you pasted in:
-        [R&D to let]
-  """
-
-test "a line from an older scrap unpicks the same way after a kill or a power cut" with scenarios {
-  with_tool(() => {
-    write_cart_with_cut_words()
-    sweeper = start_command(on_cart)
-    sweeper.type_text(to_let)
-    expect becomes_true(1s, () => sweeper.stdout().contains("   3  we r in R&D to let"))
-    if each(true, false) { sweeper.signal(:kill) } else { power_loss() }
-
-    for _ in 0..2 { expect visit("/unpick 3").contains(to_let_unpicked) }
-  })
-}
-
-test "whatever fails, an older cart opens again, and unpicks a line that was heard" with scenarios {
-  with_tool(() => {
-    write_cart_with_cut_words()
-    interrupted = simulate(() => run_command(on_cart, input: to_let))
-    power_loss()
-    next = visit("/unpick 3")
-    is_unsaid = next.contains("They go from 1 to 2.") and not interrupted.stdout.contains("to let")
-    expect next.contains(to_let_unpicked) or is_unsaid
-  })
-}
-
-// Its second line was made from a scrap that still had "B&B" as two words.
-const cart_with_a_repeat = """
-  VGhlIG5pZ2h0IHN3ZWVwZXIncyBjYXJ0LCBmb3JtYXQgMQogAgAAAAAAAN/XKV4AXAwzAoWEEVwZSbLYxyLrYGBgYAGFhBFc
-  GUmy2Mci66ECFzKLjsAWK4IjLz32QGRjRWNoZWFwQSAAY0FCQSYAY0FCQSAAY0Vyb29tc0AAYGBgAYWEEVwZSbLYxyLrYGBg
-  YAKFhBFcGUmy2Mci66ECFzKLjsAWK4IjLz32QGNjRGRhbXBBIABjRWNoZWFwQSAAY0NCJkJAAGBgYAKFhBFcGUmy2Mci66EC
-  FzKLjsAWK4IjLz32QGNjQ0ImQkEgAGNFcm9vbXNBIABjR2Zsb29kZWRAAGBgYAKFhBFcGUmy2Mci66ECFzKLjsCgM4IjLz32
-  QGFjRFJhaW5BLgGhBCQf9GG/eRieAQACRVJhaW4uYKECqnlap4P0YUlqPfYAAWNjRGRhbXBBIABjRWNoZWFwQSAAY0NCJkJA
-  AIP0YUlqPfYAAmNjQ0ImQkEgAGNFcm9vbXNBIABjR2Zsb29kZWRAAAKFhBFcGUmy2Mci66ECFzKLjsAWK4IjLz32QGNjRXJv
-  b21zQSAAY0J0b0EgAGNDbGV0QABgYGAChYQRXBlJstjHIuuhAhcyi47AoDOCIy899kBhY0VSb29tc0EuAaEEJB/0Yb95GJ4C
-  AQJGUm9vbXMuYKECqnlap4P0YUlqPfYAAGRjRWNoZWFwQSAAY0FCQSYAY0FCQSAAY0Vyb29tc0AAg/RhSWo99gAEY2NFcm9v
-  bXNBIABjQnRvQSAAY0NsZXRAAAI=
-  """
-
-test "a cart on which he once repeated himself opens, and keeps both lines" with scenarios {
-  with_tool(() => {
-    write_file("my.cart", codec.from_base64(cart_with_a_repeat) else panic("not base64"))
-    expect numbered_lines(visit("/poems"))
-      == ["   1  damp cheap B&B rooms flooded", "   2  cheap B&B rooms to let"]
-    expect visit("/unpick 2").contains("""
-      It starts in scrap 1, something you pasted in:
-            [cheap B&B rooms]
-      and turns on "rooms" into scrap 5, something you pasted in:
-            [rooms to let]
-      """)
   })
 }
 

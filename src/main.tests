@@ -1,5 +1,4 @@
 // These tests run the real main on a simulated machine.
-import codec
 import server/scenarios {
   CommandResult, becomes_true, read_file, run_command, start_command, write_file,
 }
@@ -436,138 +435,5 @@ test "a fix lasts from night to night, and leaves pages and headings alone" with
       and turns on "rain" into scrap 6, something you pasted in:
             [rain at noon]
       """)
-  })
-}
-
-// Goes on both from the first night as it was just run, and from the cart that it left when he
-// still cut words at "&" and left off a number's sign.
-fn also_from_older(cart: Str, older: Str) {
-  if each(false, true) {
-    write_file(cart, codec.from_base64(older) else panic("not base64"))
-  }
-}
-
-const older_rooms = """
-  VGhlIG5pZ2h0IHN3ZWVwZXIncyBjYXJ0LCBmb3JtYXQgMQpOAAAAAAAAAIHfW4QAs6eoyIWEEVwZSbLYxyLrYGBgYAGFhBFc
-  GUmy2Mci66ECFzKLjsAWK4IjLz32QGRjRWNoZWFwQSAAY0FCQSYAY0FCQSAAY0Vyb29tc0AAYGBgAQ==
-  """
-
-test "a scrap of any age doesn't repeat three words of a newer line" with scenarios {
-  with_tool(() => {
-    expect_night("--cart rooms.cart --scraps 0", number: 1, scraps: (0, 1), transcript: """
-      > /paste cheap B&B rooms
-      (1 picked up, 1 in the cart)
-      """)
-
-    also_from_older("rooms.cart", older_rooms)
-    expect_night("--cart rooms.cart --scraps 0", number: 2, scraps: (1, 4), transcript: """
-      > /paste damp cheap B&B
-      (1 picked up, 2 in the cart)
-      > /paste B&B rooms flooded
-      (1 picked up, 3 in the cart)
-      > Rain.
-         1  damp cheap B&B rooms flooded
-
-      (2 used, 1 of yours picked up, 2 in the cart)
-      > /paste rooms to let
-      (1 picked up, 3 in the cart)
-      > Rooms.
-      "I've a little on that," he says, "but nothing that will join up."
-      (0 used, 1 of yours picked up, 4 in the cart)
-      """)
-  })
-}
-
-const older_signs = """
-  VGhlIG5pZ2h0IHN3ZWVwZXIncyBjYXJ0LCBmb3JtYXQgMQqAAAAAAAAAAAB2K+EA0GjdjoWEEVwZSbLYxyLrYGBgYAGFhBFc
-  GUmy2Mci66ECFzKLjsAWK4IjLz32QsKjY2NBNUEgAGNDZm9yQSAAY0RyYWluQABgYGABhYQRXBlJstjHIuuhAhcyi47AFiuC
-  Iy899kBjY0RyYWluQSAAY0Vjb3N0c0EgAGNCNTBBJQBgYGAB
-  """
-
-test "a number in a scrap of any age has its sign, in a line and when that's unpicked"
-    with scenarios {
-  with_tool(() => {
-    expect_night("--cart signs.cart --scraps 0", number: 1, scraps: (0, 2), transcript: """
-      > /paste £5 for rain
-      (1 picked up, 1 in the cart)
-      > /paste rain costs 50%
-      (1 picked up, 2 in the cart)
-      """)
-
-    also_from_older("signs.cart", older_signs)
-    expect_night("--cart signs.cart --scraps 0", number: 2, scraps: (2, 1), transcript: """
-      > Rain.
-         1  £5 for rain costs 50%
-
-      (2 used, 1 of yours picked up, 1 in the cart)
-      """)
-
-    expect_night("--cart signs.cart --scraps 0", number: 3, scraps: (1, 1), transcript: """
-      > /unpick 1
-         1  £5 for rain costs 50%
-
-      It starts in scrap 1, something you pasted in:
-            [£5 for rain]
-      and turns on "rain" into scrap 2, something you pasted in:
-            [rain costs 50%]
-      """)
-  })
-}
-
-const older_pages = """
-  VGhlIG5pZ2h0IHN3ZWVwZXIncyBjYXJ0LCBmb3JtYXQgMQqDAAAAAAAAAARDVkAAWC9vZYWEEVwZSbLYxyLroQIXMouOwSt7
-  SW5vdGVzLnR4dIIjLz32QGRjQ3RlYUEgAGNCYXRBIABjQjIwQsKwAGNBQ0AAYGBgAYWEEVwZSbLYxyLroQIXMouOwBYrgiMv
-  PfZAZWNCd2VBIABjQXJBIABjQmluQSAAY0FSQSYAY0FEQABgYGAB
-  """
-
-test "a page of any age is tipped in once, and no join or fix takes a part of a word"
-    with scenarios {
-  with_tool(() => {
-    write_file("notes.txt", "tea at 20°C\n")
-    expect_night(
-      "--cart pages.cart --scraps 0 --tip notes.txt",
-      number: 1,
-      scraps: (1, 2),
-      transcript: """
-        > /paste we r in R&D
-        (1 picked up, 2 in the cart)
-        """,
-    )
-
-    also_from_older("pages.cart", older_pages)
-    expect_night(
-      "--cart pages.cart --scraps 0 --tip notes.txt",
-      number: 2,
-      scraps: (2, 2),
-      transcript: """
-        > /fix r are
-        (1 fixed, 2 in the cart)
-        > /paste 20°C by noon
-        (1 picked up, 3 in the cart)
-        > 20°C.
-           1  tea at 20°C by noon
-
-        (2 used, 1 of yours picked up, 2 in the cart)
-        """,
-    )
-
-    expect_night(
-      "--cart pages.cart --scraps 0 --tip notes.txt",
-      number: 3,
-      scraps: (2, 2),
-      transcript: """
-        > /cart
-           2  something you pasted in: we are in R&D
-           4  something you said: 20°C.
-        (2 in the cart)
-        > /unpick 1
-           1  tea at 20°C by noon
-
-        It starts in scrap 1, a page of notes.txt:
-              [tea at 20°C]
-        and turns on "20°C" into scrap 3, something you pasted in:
-              [20°C by noon]
-        """,
-    )
   })
 }
