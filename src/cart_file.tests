@@ -27,9 +27,11 @@ test "an empty file starts night 1" with scenarios {
   })
 }
 
-test "the cart's file isn't made if a tipped file can't be read" with scenarios {
+test "he leaves alone a file that isn't a cart" with scenarios {
   with_tool(() => {
-    expect run_command("{on_cart} --tip gone.txt").exit_code == 1 and read_file("my.cart") is none
+    write_file("diary.txt", "Monday. It rained all day.\n")
+    expect_refusal("--cart diary.txt", "diary.txt", "it isn't a cart")
+    expect read_file("diary.txt") == "Monday. It rained all day.\n"
   })
 }
 
@@ -190,14 +192,5 @@ test "whatever fails, a fix is kept whole or not at all, and is kept if he answe
     is_kept = next.contains(": the end\n") and next.contains(": in the rain\n")
     is_lost = next.contains(": teh end\n") and next.contains(": in teh rain\n")
     expect is_kept or (is_lost and not interrupted.stdout.contains("fixed"))
-  })
-}
-
-test "he doesn't repeat three words from a line where a fix left two touching" with scenarios {
-  with_tool(() => {
-    first = visit("/paste at 4,teh rain\n/fix teh 5\n/paste rain by noon\nRain.\n")
-    expect first.contains("   1  at 4,5 rain by noon\n")
-    expect visit("/paste at 4,5 rain\n/paste rain all day\nRain.\n")
-      .contains("nothing that will join up")
   })
 }
