@@ -2,6 +2,27 @@
 import server/scenarios
 import ./tool { expect_night, with_tool }
 
+test "he makes README's poem from the litter, and unpicks it" with scenarios {
+  with_tool(() => {
+    expect_night("--seed 5", number: 1, scraps: (300, 293), transcript: """
+      > I missed the bus and got soaked in the rain.
+         1  I waited for you in the rain inside your walls
+         2  coins for the bus and a child gave me a biscuit
+         3  We were soaked to the sound of rain
+         4  soap that smells of rain and after bad news
+
+      (8 used, 1 of yours picked up, 293 in the cart)
+      > /unpick 1
+         1  I waited for you in the rain inside your walls
+
+      It starts in scrap 146, a torn love note:
+            …[I waited for you in the rain] until the bakery closed.
+      and turns on "rain" into scrap 14, a flyer:
+            DAMP? Our men can find the [rain inside your walls].
+      """)
+  })
+}
+
 test "your own sentences fall into the cart, and come back in a later poem" with scenarios {
   with_tool(() => {
     expect_night("--scraps 0", number: 1, scraps: (0, 1), transcript: """
@@ -15,6 +36,93 @@ test "your own sentences fall into the cart, and come back in a later poem" with
       (2 used, 1 of yours picked up, 1 in the cart)
       > /quit
       > unheard
+      """)
+  })
+}
+
+test "a sentence doesn't end at a title, and ends at a time of day only before a capital"
+    with scenarios {
+  with_tool(() => {
+    expect_night("--scraps 0", number: 1, scraps: (0, 3), transcript: """
+      > I saw Dr. Lee at 9 a.m. today. We left at 5 p.m. Then it snowed!
+      "Nothing left in the cart touches on that," he says.
+      (0 used, 3 of yours picked up, 3 in the cart)
+      > /cart
+         1  something you said: I saw Dr. Lee at 9 a.m. today.
+         2  something you said: We left at 5 p.m.
+         3  something you said: Then it snowed!
+      (3 in the cart)
+      """)
+  })
+}
+
+test "he lists his commands, and doesn't follow any other" with scenarios {
+  with_tool(() => {
+    expect_night("--scraps 0", number: 1, scraps: (0, 100), transcript: """
+      > /help
+      /unpick N     show where line N came from, or the last line if there's no N
+      /poems N      show the poems of night N, or all of them if there's no N
+      /paste TEXT   give him a scrap
+      /paste        give him several, with a blank line between them and /done after the last
+      /fix OLD NEW  put NEW in place of OLD in the unused scraps that you said or pasted
+      /sweep        have him gather 100 more from the street
+      /cart         list what's in the cart
+      /quit         say good night
+      Type anything else to tell him about your day.
+      > /unpik 1
+      He doesn't follow. /help lists what he understands.
+      > /done
+      He doesn't follow. /help lists what he understands.
+      > /unpick
+      He hasn't said a line yet.
+      > /sweep
+      He sweeps another street. (100 picked up, 100 in the cart)
+      """)
+  })
+}
+
+test "/unpick needs the number of a line, and its brackets stand out" with scenarios {
+  with_tool(() => {
+    expect_night("--scraps 0", number: 1, scraps: (0, 1), transcript: """
+      > /paste the [good] coffee
+      (1 picked up, 1 in the cart)
+      > /paste coffee for once
+      (1 picked up, 2 in the cart)
+      > Coffee.
+         1  the [good] coffee for once
+
+      (2 used, 1 of yours picked up, 1 in the cart)
+      > /unpick 0
+      There's no such line. They go from 1 to 1.
+      > /unpick 2
+      There's no such line. They go from 1 to 1.
+      > /unpick one
+      There's no such line. They go from 1 to 1.
+      > /unpick
+         1  the [good] coffee for once
+
+      It starts in scrap 1, something you pasted in:
+            [[the [good] coffee]]
+      and turns on "coffee" into scrap 2, something you pasted in:
+            [coffee for once]
+      """)
+  })
+}
+
+test "a command is only text during a paste, but /quit ends the paste and the night"
+    with scenarios {
+  with_tool(() => {
+    expect_night("--scraps 0", number: 1, scraps: (0, 3), transcript: """
+      > /paste teh last bus
+      (1 picked up, 1 in the cart)
+      > /paste
+      He holds out the shovel. Leave a blank line between scraps, and end with /done.
+      > eggs and milk
+      >
+      > /fix teh the
+      > /quit
+      (2 picked up, 3 in the cart)
+      > Eggs.
       """)
   })
 }

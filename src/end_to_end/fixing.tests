@@ -167,6 +167,61 @@ test "a fix lasts from night to night, and leaves pages and headings alone" with
   })
 }
 
+test "a fix leaves a used scrap alone, and a number with a sign is another word" with scenarios {
+  with_tool(() => {
+    expect_night("--scraps 0", number: 1, scraps: (0, 2), transcript: """
+      > /paste 5O good eggs
+      (1 picked up, 1 in the cart)
+      > /paste eggs for once
+      (1 picked up, 2 in the cart)
+      > Eggs.
+         1  5O good eggs for once
+
+      (2 used, 1 of yours picked up, 1 in the cart)
+      > /paste £5O for rain
+      (1 picked up, 2 in the cart)
+      > /paste rain costs 5O%
+      (1 picked up, 3 in the cart)
+      > /fix 5O 50
+      (1 fixed, 3 in the cart)
+      > Rain.
+         2  £5O for rain costs 50%
+
+      (2 used, 1 of yours picked up, 2 in the cart)
+      > /unpick 1
+         1  5O good eggs for once
+
+      It starts in scrap 1, something you pasted in:
+            [5O good eggs]
+      and turns on "eggs" into scrap 2, something you pasted in:
+            [eggs for once]
+      """)
+  })
+}
+
+test "two words that a fix leaves touching stay two until the next night" with scenarios {
+  with_tool(() => {
+    expect_night("--cart comma.cart --scraps 0", number: 1, scraps: (0, 1), transcript: """
+      > /paste tea at 4,teh
+      (1 picked up, 1 in the cart)
+      > /fix teh 5
+      (1 fixed, 1 in the cart)
+      > /fix 4,5 noon
+      (0 fixed, 1 in the cart)
+      """)
+
+    expect_night("--cart comma.cart --scraps 0", number: 2, scraps: (1, 1), transcript: """
+      > /fix 5 six
+      (0 fixed, 1 in the cart)
+      > /fix 4,5 noon
+      (1 fixed, 1 in the cart)
+      > /cart
+         1  something you pasted in: tea at noon
+      (1 in the cart)
+      """)
+  })
+}
+
 test "he doesn't repeat three words from a line where a fix left two touching" with scenarios {
   with_tool(() => {
     first = visit("/paste at 4,teh rain\n/fix teh 5\n/paste rain by noon\nRain.\n")
