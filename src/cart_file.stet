@@ -53,15 +53,15 @@ pub fn CartFile.keep(edit self, night: Night) {
   if night.extent() == @kept { return }
   if not is_at(@path, @file) or read_header(@file) != @header { fail Fault.replaced }
 
-  part = bytes.encode(night.memory_since(@kept))
+  update = bytes.encode(night.memory_since(@kept))
   end = header_size + @header.body_size
 
   // Each step is synced before the next, so the header is true wherever they're interrupted.
   @write_header(Header { ..@header, is_saving: true })
   @file.resize(end)
-  @file.write_at(end, part)
+  @file.write_at(end, update)
   @file.sync()
-  @write_header(@header.adding(part))
+  @write_header(@header.adding(update))
   @kept = night.extent()
 }
 

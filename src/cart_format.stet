@@ -1,4 +1,4 @@
-// The bytes of a cart's file: a header, and then a body that has one part of his memory for each
+// The bytes of a cart's file: a header, and then a body that has one update to his memory for each
 // save.
 //
 // The header gives the body's size and checksum. Without those, a file that had lost its end would
@@ -18,7 +18,7 @@ pub const header_size = is_saving_at + 1 + 4
 pub data Header {
   body_size: Size = 0,
   body_checksum: u32 = 0,
-  is_saving: Bool = false,  // Some or all of another part may follow the body. It doesn't count.
+  is_saving: Bool = false,  // Some or all of another update may follow the body. It doesn't count.
 }
 
 pub table Fault | message: LogLine {
@@ -38,9 +38,9 @@ pub fn Header.encode(self) -> List<u8> {
   encoded
 }
 
-// Returns the header for the body with this part added.
-pub fn Header.adding(self, part: [u8]) -> Header {
-  Header { body_size: @body_size + part.size, body_checksum: crc.crc32c(@body_checksum, part) }
+// Returns the header for the body with this update added.
+pub fn Header.adding(self, update: [u8]) -> Header {
+  Header { body_size: @body_size + update.size, body_checksum: crc.crc32c(@body_checksum, update) }
 }
 
 // `start` is the first `header_size` bytes of the file, or all of a shorter one.
@@ -69,8 +69,8 @@ pub fn read_body(header: Header, body: [u8]) -> Memory {
 
   var past = Memory {}, at = 0
   while at < body.size {
-    part = bytes.try_decode_at<Memory>(body, edit at) else fail Fault.damaged
-    if not past.add(part) { fail Fault.damaged }
+    update = bytes.try_decode_at<Memory>(body, edit at) else fail Fault.damaged
+    if not past.add(update) { fail Fault.damaged }
   }
 
   past

@@ -11,9 +11,9 @@ fn record(tipped: [Text], typed: [Text], litter: Size = 0) -> (List<u8>, Memory)
   night.tip([Paper { file_name: "notes.txt", lines: tipped }])
   for line in typed + ["/done"] {
     _ = night.hear(line)
-    part = bytes.encode(night.memory_since(kept))
-    (header, kept) = (header.adding(part), night.extent())
-    body.extend(part)
+    update = bytes.encode(night.memory_since(kept))
+    (header, kept) = (header.adding(update), night.extent())
+    body.extend(update)
   }
 
   (header.encode() + body, night.memory_since(memory.Extent {}))
@@ -66,10 +66,14 @@ test "a body that isn't a memory is refused, though its checksum is right" {
   expect refusal(Header {}.adding("rain").encode() + "rain".bytes) == :damaged
 }
 
-test "a fix to a scrap that isn't there is refused, though its checksum is right" {
+test "a revision of a scrap that isn't there is refused, though its checksum is right" {
   remembered = example().1
-  fix = memory.Fix { scrap: remembered.scraps.size, passage: remembered.scraps[0].passage }
-  body = bytes.encode(remembered) + bytes.encode(Memory { nights: 1, fixes: [fix] })
+  revision = memory.Revision {
+    scrap: remembered.scraps.size,
+    passage: remembered.scraps[0].passage,
+  }
+
+  body = bytes.encode(remembered) + bytes.encode(Memory { nights: 1, revisions: [revision] })
   expect refusal(Header {}.adding(body).encode() + body) == :damaged
 }
 

@@ -1,5 +1,5 @@
-// What he remembers from one night to the next. It's kept a part at a time, and each part has
-// what's new, and any older scraps that were fixed or recut.
+// What he remembers from one night to the next. Each save adds an update to it, which has
+// what's new, and a revision for each earlier scrap that has changed.
 import bytes { Bytes }
 import ./cart { Line, Scrap }
 import ./text { Passage }
@@ -7,19 +7,24 @@ import ./text { Passage }
 // What he was told on a night, and the positions in the cart of the lines that he answered with.
 pub data Poem { night: Size, told: Text, start: Size, end: Size }
 
-// The position of a scrap from an earlier part, and what it now says.
-pub data Fix { scrap: Size, passage: Passage }
+// The position of a scrap that was already saved, and what it says now that it's fixed or reread.
+pub data Revision { scrap: Size, passage: Passage }
 
-// All that he remembers, or a part that follows on from the rest. Nothing in it has been checked.
+// All that he remembers, or an update that follows on from the rest. Nothing in it has been
+// checked.
 pub data Memory {
   nights: Size = 0,  // the number of the latest
   scraps: List<Scrap> = [],
   lines: List<Line> = [],
   poems: List<Poem> = [],
-  fixes: List<Fix> = [],  // Only a part has any.
+  revisions: List<Revision> = [],  // Only an update has any.
 }
 
-pub Memory is Bytes { is_saved = true }
+// The file keeps the name that revisions had when only /fix made them.
+pub Memory is Bytes {
+  is_saved = true
+  revisions as "fixes"
+}
 
 // How far a memory goes.
 pub data Extent {
@@ -27,28 +32,28 @@ pub data Extent {
   scraps: Size = 0,
   lines: Size = 0,
   poems: Size = 0,
-  fixes: Size = 0,  // how many times a scrap has been fixed or recut tonight
+  revisions: Size = 0,  // how many times a scrap has been revised tonight
 }
 
 pub fn Memory.extent(self) -> Extent {
   Extent { nights: @nights, scraps: @scraps.size, lines: @lines.size, poems: @poems.size }
 }
 
-// Returns false if the part fixes a scrap that isn't there.
-pub fn Memory.add(edit self, take part: Memory) -> Bool {
-  claim result == every fix in (old part).fixes { fix.scrap < old @scraps.size }
+// Returns false if the update revises a scrap that isn't there.
+pub fn Memory.add(edit self, take update: Memory) -> Bool {
+  claim result == every revision in (old update).revisions { revision.scrap < old @scraps.size }
   claim if result {
-    @nights == (old part).nights
-      and @scraps == with_fixes(old @scraps, (old part).fixes) + (old part).scraps
-      and @lines == old @lines + (old part).lines
-      and @poems == old @poems + (old part).poems
-      and @fixes == old @fixes
+    @nights == (old update).nights
+      and @scraps == with_revisions(old @scraps, (old update).revisions) + (old update).scraps
+      and @lines == old @lines + (old update).lines
+      and @poems == old @poems + (old update).poems
+      and @revisions == old @revisions
   }
 
-  Memory { nights, scraps, lines, poems, fixes } = take part
-  for fix in take fixes {
-    edit scrap = @scraps.get(fix.scrap) else return false
-    scrap.passage = fix.passage
+  Memory { nights, scraps, lines, poems, revisions } = take update
+  for revision in take revisions {
+    edit scrap = @scraps.get(revision.scrap) else return false
+    scrap.passage = revision.passage
   }
 
   @nights = nights
@@ -86,20 +91,22 @@ pub spec fn is_history(poems: [Poem], lines: Int, nights: Int) -> Bool {
     }
 }
 
-// Each scrap says what its latest fix does, if it has one.
-pub spec fn with_fixes(scraps: [Scrap], fixes: [Fix]) -> [Scrap] {
+// Each scrap says what its latest revision does, if it has one.
+pub spec fn with_revisions(scraps: [Scrap], revisions: [Revision]) -> [Scrap] {
   claim result.size == scraps.size
   claim every at, scrap in scraps {
     result[at].source == scrap.source
-      and if any fix in fixes { fix.scrap == at } {
-        any fix in fixes { fix.scrap == at and fix.passage == result[at].passage }
+      and if any revision in revisions { revision.scrap == at } {
+        any revision in revisions {
+          revision.scrap == at and revision.passage == result[at].passage
+        }
       } else {
         result[at] == scrap
       }
   }
 
-  last = fixes.last() else return scraps
-  before = with_fixes(scraps, fixes[..fixes.size - 1])
+  last = revisions.last() else return scraps
+  before = with_revisions(scraps, revisions[..revisions.size - 1])
   range_list(0, before.size).map(at => {
     if at == last.scrap { Scrap { ..before[at], passage: last.passage } } else { before[at] }
   })

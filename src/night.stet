@@ -1,7 +1,7 @@
 // One night's conversation. It takes a line that was typed, and returns the lines to print.
 import unicode
 import ./cart { Cart, Scrap, has_fallen_in, is_fixed, is_recut, keeps_the_rules, to_fix }
-import ./memory { Extent, Fix, Memory, Poem }
+import ./memory { Extent, Memory, Poem, Revision }
 import ./poet
 import ./show
 import ./street { Street }
@@ -35,7 +35,7 @@ pub type Night {
   street: Street,
   number: Size,
   poems: List<Poem>,
-  fixed: List<Size> = [],       // each scrap's position, each time that it was fixed or recut
+  revised: List<Size> = [],     // each scrap's position, each time that it was fixed or reread
   pasting: List<Text>? = none,  // the lines since /paste, until /done
   pub readonly is_over: Bool = false,
 }
@@ -43,8 +43,8 @@ pub type Night {
   // A scrap keeps its number and its source, and changes only if it may be fixed and is noted.
   claim every method {
     (old @cart.lines).is_prefix_of(@cart.lines)
-      and (old @fixed).is_prefix_of(@fixed)
-      and differs_only_at(@fixed[old @fixed.size..], old @cart, @cart)
+      and (old @revised).is_prefix_of(@revised)
+      and differs_only_at(@revised[old @revised.size..], old @cart, @cart)
   }
   claim every method { (old @poems).is_prefix_of(@poems) and @number == old @number }
   // Every line is in just one poem.
@@ -70,7 +70,7 @@ pub fn Night.after(take past: Memory, seed: u64, litter: Size?) -> Night? {
 
   // Any scrap that has changed is noted, to be saved.
   claim if result is some(night) {
-    every at, was in (old past).scraps { night.cart.scraps[at] == was or night.fixed.has(at) }
+    every at, was in (old past).scraps { night.cart.scraps[at] == was or night.revised.has(at) }
   }
 
   claim (result is not none) == (is_lawful(old past) and (old past).nights < 1 << 56)
@@ -78,10 +78,10 @@ pub fn Night.after(take past: Memory, seed: u64, litter: Size?) -> Night? {
   Memory { nights, scraps, lines, poems, .. } = take past
   if not memory.are_in_order(poems, lines.size, nights) { return none }
 
-  // A scrap that's recut is saved as a fixed one is, since its line will go by the new words.
+  // A scrap that's reread has to be saved again, since its line will go by the new words.
   var cart = try Cart.restore(scraps, lines)
-  fixed = cart.recut()
-  var night = Night { cart, street: Street(seed), number: try Size.of(nights + 1), poems, fixed }
+  revised = cart.recut()
+  var night = Night { cart, street: Street(seed), number: try Size.of(nights + 1), poems, revised }
   night.sweep(litter else if nights == 0 { first_litter } else { later_litter })
   night
 }
@@ -92,23 +92,23 @@ pub fn Night.extent(self) -> Extent {
     scraps: @cart.scraps.size,
     lines: @cart.lines.size,
     poems: @poems.size,
-    fixes: @fixed.size,
+    revisions: @revised.size,
   }
 }
 
-// Returns the part of his memory that comes after an earlier extent.
+// Returns the update that brings his memory on from an earlier extent.
 pub fn Night.memory_since(self, earlier: Extent) -> Memory {
   claim result.nights == @number and @cart.scraps[..earlier.scraps] + result.scraps == @cart.scraps
   claim @cart.lines[..earlier.lines] + result.lines == @cart.lines
   claim @poems[..earlier.poems] + result.poems == @poems
 
-  // It has what each older scrap now says, if that has been fixed since.
-  claim every fix in result.fixes {
-    fix.scrap < earlier.scraps and fix.passage == @cart.scraps[fix.scrap].passage
+  // It has what each earlier scrap now says, if that has been revised since.
+  claim every revision in result.revisions {
+    revision.scrap < earlier.scraps and revision.passage == @cart.scraps[revision.scrap].passage
   }
 
-  claim every scrap in @fixed[earlier.fixes..] {
-    scrap >= earlier.scraps or any fix in result.fixes { fix.scrap == scrap }
+  claim every scrap in @revised[earlier.revisions..] {
+    scrap >= earlier.scraps or any revision in result.revisions { revision.scrap == scrap }
   }
 
   Memory {
@@ -116,9 +116,9 @@ pub fn Night.memory_since(self, earlier: Extent) -> Memory {
     scraps: @cart.scraps[earlier.scraps..],
     lines: @cart.lines[earlier.lines..],
     poems: @poems[earlier.poems..],
-    fixes: @fixed[earlier.fixes..]
+    revisions: @revised[earlier.revisions..]
       .filter(scrap => scrap < earlier.scraps)
-      .map(scrap => Fix { scrap, passage: @cart.scraps[scrap].passage }),
+      .map(scrap => Revision { scrap, passage: @cart.scraps[scrap].passage }),
   }
 }
 
@@ -320,7 +320,7 @@ fn Night.fix(edit self, wrong: Str, right: Str) -> List<Text> {
   wrong_word = text.read_word(wrong) else return [needs_two_words]
   right_word = text.read_word(right) else return [needs_two_words]
   fixed = @cart.fix(wrong_word, right_word)
-  @fixed.extend(fixed)
+  @revised.extend(fixed)
   ["({fixed.size} fixed, {@cart.remaining()} in the cart)"]
 }
 
@@ -337,39 +337,39 @@ pub proof fn Night.can_be_followed(self) {
   claim if @memory_since(Extent {}) returns past { is_lawful(past) }
 }
 
-// Whatever he hears, adding the part that's saved afterward brings what was kept up to date.
+// Whatever he hears, adding the update that's saved afterward brings what was kept up to date.
 pub fn Night.loses_nothing(take self, typed: Str) -> Bool {
   claim result
 
   var night = self, kept = night.memory_since(Extent {})
   earlier = night.extent()
   _ = night.hear(typed)
-  part = night.memory_since(earlier)
-  prove memory.with_fixes(kept.scraps, part.fixes) == night.cart.scraps[..earlier.scraps]
-  kept.add(part) and kept == night.memory_since(Extent {})
+  update = night.memory_since(earlier)
+  prove memory.with_revisions(kept.scraps, update.revisions) == night.cart.scraps[..earlier.scraps]
+  kept.add(update) and kept == night.memory_since(Extent {})
 }
 
-// So does adding the part that's saved as a night begins, whichever scraps he has recut.
+// So does adding the update that's saved as a night begins, whichever scraps he has recut.
 pub fn loses_nothing_overnight(take past: Memory, seed: u64, litter: Size?) -> Bool {
-  require past.fixes.is_empty()
+  require past.revisions.is_empty()
   claim result
 
   var kept = past
   night = Night.after(kept, seed, litter) else return true
   earlier = kept.extent()
-  part = night.memory_since(earlier)
-  prove memory.with_fixes(kept.scraps, part.fixes) == night.cart.scraps[..earlier.scraps]
-  kept.add(part) and kept == night.memory_since(Extent {})
+  update = night.memory_since(earlier)
+  prove memory.with_revisions(kept.scraps, update.revisions) == night.cart.scraps[..earlier.scraps]
+  kept.add(update) and kept == night.memory_since(Extent {})
 }
 
 // The terms that the claims use.
 
 // Every scrap is in its old place, from its old source. Any that has changed is one of these, and
 // could be fixed.
-spec fn differs_only_at(fixed: [Size], before: Cart, after: Cart) -> Bool {
+spec fn differs_only_at(revised: [Size], before: Cart, after: Cart) -> Bool {
   before.scraps.size <= after.scraps.size and every at, scrap in before.scraps {
     after.scraps[at] == scrap
-      or (fixed.has(at) and before.may_fix(at) and after.scraps[at].source == scrap.source)
+      or (revised.has(at) and before.may_fix(at) and after.scraps[at].source == scrap.source)
   }
 }
 

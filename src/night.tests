@@ -422,7 +422,7 @@ test "he refuses a memory that breaks his rules" {
   expect Night.after(past, 1, 0) is none
 }
 
-test "the parts of his memory add up to all of it" {
+test "the updates to his memory add up to all of it" {
   var night = Night(1, 3), kept = Memory {}
   for typed in ["/paste in the rain", "/paste rain at noon", "Rain.", "/poems", "/sweep", "Bus."] {
     _ = night.hear(typed)
@@ -536,5 +536,5 @@ test "an older page is recut once if it's unused, and isn't tipped in again even
   var second = first.next()
   second.tip([paper("a", pages.join("\n\n"))])
   expect second.cart.remaining() == 2
-  expect second.fixed == [2] and second.next().fixed.is_empty()
+  expect second.revised == [2] and second.next().revised.is_empty()
 }
