@@ -35,7 +35,7 @@ pub type Cart {
   pub readonly lines: List<Line> = [],
   used: Set<Size> = Set(),
   said: Set<Stretch> = Set(),
-  reread: Set<Stretch> = Set(),
+  said_as_reread: Set<Stretch> = Set(),
 }
   // Every piece is an unbroken run of words from a real scrap.
   claim every line in @lines {
@@ -60,8 +60,10 @@ pub type Cart {
   claim every stretch in @said {
     any line in @lines { stretches_in(line).has(stretch) }
   }
-  // `reread` has the stretches of the lines whose words he'd now part differently.
-  claim every stretch: Stretch { @reread.has(stretch) == is_reread_in(@lines, stretch) }
+  // `said_as_reread` has the stretches of the lines whose words change when he rereads them.
+  claim every stretch: Stretch {
+    @said_as_reread.has(stretch) == is_reread_in(@lines, stretch)
+  }
 
 pub fn Cart.new() -> Cart { Cart {} }
 
@@ -102,7 +104,7 @@ pub fn Cart.has_said(self, stretch: Stretch) -> Bool {
   claim result
     == (is_reread_in(@lines, stretch) or any line in @lines { stretches_in(line).has(stretch) })
 
-  @said.has(stretch) or @reread.has(stretch)
+  @said.has(stretch) or @said_as_reread.has(stretch)
 }
 
 pub fn Cart.gather(edit self, take scrap: Scrap) {
@@ -142,24 +144,24 @@ pub fn Cart.fix(edit self, wrong: Word, right: Word) -> List<Size> {
   fixed
 }
 
-// Cuts the unused scraps into words as he would now, and returns the positions of those that
-// changed. A used scrap is left alone, or its line would no longer unpick as it did.
-pub fn Cart.recut(edit self) -> List<Size> {
+// Rereads the unused scraps, and returns the positions of those whose words changed. A used scrap
+// is left alone, or its line would no longer unpick as it did.
+pub fn Cart.reread_unused(edit self) -> List<Size> {
   claim @lines == old @lines and @scraps.size == old @scraps.size
-  claim every at, was in old @scraps { is_recut(@lines, at, was, @scraps[at]) }
+  claim every at, was in old @scraps { is_reread_if_unused(@lines, at, was, @scraps[at]) }
   claim every at, was in old @scraps { @scraps[at] == was or result.has(at) }
 
-  var recut = List<Size>()
+  var changed = List<Size>()
   for at in 0..@scraps.size {
     invariant @scraps.size == old @scraps.size
 
     if not @used.has(at) and @scraps[at].passage.reread() is some(passage) {
       @scraps[at].passage = passage
-      recut.push(at)
+      changed.push(at)
     }
   }
 
-  recut
+  changed
 }
 
 // Adds the line to the cart's, and takes its scraps out of the cart. Returns false, and changes
@@ -169,7 +171,9 @@ pub fn Cart.recite(edit self, line: Line) -> Bool {
   claim @lines == if result { old @lines + [line] } else { old @lines }
   claim @scraps == old @scraps
 
-  if not @is_lawful(line) or line.stretches().any(stretch => @reread.has(stretch)) { return false }
+  if not @is_lawful(line) or line.stretches().any(stretch => @said_as_reread.has(stretch)) {
+    return false
+  }
 
   @record(line)
   true
@@ -192,7 +196,7 @@ fn Cart.record(edit self, line: Line) {
   @used.add(line.head.scrap)
   @used.add(line.tail.scrap)
   @said.extend(line.stretches())
-  @reread.extend(line.reread_stretches())
+  @said_as_reread.extend(line.reread_stretches())
 }
 
 fn Cart.can_cut(self, piece: Piece) -> Bool {
@@ -392,7 +396,7 @@ spec fn is_fixed_at(at: Int, before: Cart, now: Scrap, wrong: Word, right: Word)
 }
 
 // An unused scrap is as he'd read it now, with its old source and text. A used one hasn't changed.
-pub spec fn is_recut(lines: [Line], at: Int, was: Scrap, now: Scrap) -> Bool {
+pub spec fn is_reread_if_unused(lines: [Line], at: Int, was: Scrap, now: Scrap) -> Bool {
   if not is_unused(lines, at) { return now == was }
 
   now.source == was.source

@@ -1,6 +1,6 @@
 // One night's conversation. It takes a line that was typed, and returns the lines to print.
 import unicode
-import ./cart { Cart, Scrap, has_fallen_in, is_fixed, is_recut, keeps_the_rules, to_fix }
+import ./cart { Cart, Scrap, has_fallen_in, is_fixed, is_reread_if_unused, keeps_the_rules, to_fix }
 import ./memory { Extent, Memory, Poem, Revision }
 import ./poet
 import ./show
@@ -62,7 +62,7 @@ pub fn Night.after(take past: Memory, seed: u64, litter: Size?) -> Night? {
     night.number == (old past).nights + 1
       and (old past).scraps.size <= night.cart.scraps.size
       and every at, was in (old past).scraps {
-        is_recut((old past).lines, at, was, night.cart.scraps[at])
+        is_reread_if_unused((old past).lines, at, was, night.cart.scraps[at])
       }
       and night.cart.lines == (old past).lines
       and night.poems == (old past).poems
@@ -80,7 +80,7 @@ pub fn Night.after(take past: Memory, seed: u64, litter: Size?) -> Night? {
 
   // A scrap that's reread has to be saved again, since its line will go by the new words.
   var cart = try Cart.restore(scraps, lines)
-  revised = cart.recut()
+  revised = cart.reread_unused()
   var night = Night { cart, street: Street(seed), number: try Size.of(nights + 1), poems, revised }
   night.sweep(litter else if nights == 0 { first_litter } else { later_litter })
   night
@@ -133,7 +133,11 @@ pub fn Night.tip(edit self, papers: [Paper]) {
 
     if scrap.source is :page(_) {
       tipped.add(scrap.passage.keys())
-      if scrap.passage.reread() is some(passage) { tipped.add(passage.keys()) }
+
+      // Only a used page can still have older words. The rest were reread as the night began.
+      if not @cart.holds(at) and scrap.passage.reread() is some(passage) {
+        tipped.add(passage.keys())
+      }
     }
   }
 
@@ -349,7 +353,7 @@ pub fn Night.loses_nothing(take self, typed: Str) -> Bool {
   kept.add(update) and kept == night.memory_since(Extent {})
 }
 
-// So does adding the update that's saved as a night begins, whichever scraps he has recut.
+// So does adding the update that's saved as a night begins, whichever scraps he has reread.
 pub fn loses_nothing_overnight(take past: Memory, seed: u64, litter: Size?) -> Bool {
   require past.revisions.is_empty()
   claim result

@@ -526,7 +526,7 @@ test "two words that a fix left touching are one from the next night on" {
   expect second.reply("/fix 4,5 six") == "(1 fixed, 1 in the cart)"
 }
 
-test "an older page is recut once if it's unused, and isn't tipped in again even if it's used" {
+test "an older page is reread once if it's unused, and isn't tipped in again even if it's used" {
   pages: List<Text> = ["£5 for rain", "rain costs 50%", "tea at 20°C"]
   var older = Cart()
   older.gather_all(:page("a"), pages.map(page => cut_as_before(text.read(page))))

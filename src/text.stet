@@ -268,12 +268,12 @@ fn part_gap(gap: Str) -> (Str, Str) {
 
 pub fn Passage.keys(self) -> List<Text> { @words.map(word => word.key) }
 
-// An older cart has words such as "B&B" and "£5" cut at their marks, and a fix can leave "4,5" as
+// An older cart has words such as "B&B" and "£5" split at their marks, and a fix can leave "4,5" as
 // two. Returns the passage as he'd read it now, or none if that has the same words.
 pub fn Passage.reread(self) -> Passage? {
   claim if result is some(passage) { as_written(passage) == as_written(self) }
 
-  if not @has_cut_word() { return none }
+  if not @needs_rereading() { return none }
 
   var writing = copy @opening
   for word in @words {
@@ -285,19 +285,19 @@ pub fn Passage.reread(self) -> Passage? {
 }
 
 // All that was ever in a word still is, so he need only look between them.
-fn Passage.has_cut_word(self) -> Bool {
+fn Passage.needs_rereading(self) -> Bool {
   var before: Str = "", marks: Str = @opening
   for word in @words {
-    if is_cut_at(marks, before, word.spelling) { return true }
+    if would_join(marks, before, word.spelling) { return true }
 
     (before, marks) = (word.spelling[..], word.gap[..])
   }
 
-  is_cut_at(marks, before, "")
+  would_join(marks, before, "")
 }
 
 // Returns true if the words on either side would take in any of these marks, or run together.
-fn is_cut_at(marks: Str, before: Str, after: Str) -> Bool {
+fn would_join(marks: Str, before: Str, after: Str) -> Bool {
   if marks == " " { return false }  // This only saves time.
   if marks.is_empty() { return not before.is_empty() and not after.is_empty() }
 

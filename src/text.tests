@@ -179,7 +179,7 @@ test "anything but one bare word isn't a word" {
   expect read_word(writing) is none
 }
 
-test "a word that an older cart has cut is whole when it's read again" {
+test "a word that an older cart has split is whole when it's reread" {
   links_added = runs_of_marks().filter(run => holds_a_word_together(run) and run.char_count() > 1)
   for gap in every_sign() + links_added + ["&", "·"] {
     words: List<Word> = [Word { spelling: "1", key: "1", gap }, read("2").words[0]]
@@ -196,12 +196,12 @@ fn expect_reread(passage: Passage) {
   expect afresh.reread() is none
 }
 
-test "an older passage is read again just when its words would differ, whatever marks it has" {
+test "an older passage is reread just when its words would differ, whatever marks it has" {
   shape = each("aMb", "M7 at\n7M", "£7M£7", "7%M7", "M$7M", "at M7°M")
   for run in runs_of_marks() { expect_reread(cut_as_before(read(shape.replace("M", run)))) }
 }
 
-test "a passage that's read again isn't tidied again" {
+test "a passage that's reread isn't tidied again" {
   older = cut_as_before(read("Oh. \u{feff}A B&B. Yes").sentences()[1])
   expect older.reread().map(in_full) == "\u{feff}A B&B. "
 }
@@ -238,7 +238,7 @@ test "respelling doesn't merge a word with the one beside it" {
   expect respelled("teh%teh", "teh", "5").keys() == ["5%", "5"]
 }
 
-test "a fixed passage is read again just when its words would differ, whatever the fix touches" {
+test "a fixed passage is reread just when its words would differ, whatever the fix touches" {
   marks: List<Text> = ["", ",", ":", "%", "£", "-", ".", " ", "\u{ad}", "\u{301}"]
   (shape, right) = (each("4Mteh", "tehM4", "aMtehM", "MtehMteh"), each("5", "five", "£5"))
   for first in marks {

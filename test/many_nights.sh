@@ -59,12 +59,12 @@ grep -qF '(1000 fixed, 101000 in the cart)' out && grep -qF '(0 fixed, 101000 in
 echo /cart | "$PROGRAM" --cart large.cart --scraps 0 > out
 [ "$(grep -c 'pasted in: rag ' out)" = 1000 ] || fail "a large cart lost a fix"
 
-# A fix leaves two words touching in each of these, so the next night recuts and saves them all.
+# A fix leaves two words touching in each of these, so the next night rereads and saves them all.
 awk 'BEGIN {
   print "/paste"
   for (i = 0; i < 100000; i++) print "I left box" i " at 4,teh in the rain last week.\n"
   print "/done\n/fix teh 5"
-}' | "$PROGRAM" --cart recut.cart --scraps 0 > out
-echo '/fix 4,5 noon' | timeout 10 "$PROGRAM" --cart recut.cart --scraps 0 > out ||
-  fail "a large cart was slow to recut"
-grep -qF '(100000 fixed, 100000 in the cart)' out || fail "a large cart wasn't all recut"
+}' | "$PROGRAM" --cart reread.cart --scraps 0 > out
+echo '/fix 4,5 noon' | timeout 10 "$PROGRAM" --cart reread.cart --scraps 0 > out ||
+  fail "a large cart was slow to reread"
+grep -qF '(100000 fixed, 100000 in the cart)' out || fail "a large cart wasn't all reread"
