@@ -68,6 +68,9 @@ pub type Cart {
 pub fn Cart.new() -> Cart { Cart {} }
 
 // Rebuilds a cart, checking each line against those before it. Returns none if one breaks a rule.
+//
+// Unlike `recite`, it doesn't ask `repeats_reread_line`. An earlier program could say such a line,
+// since it didn't reread, and its cart still has to open.
 pub fn Cart.restore(take scraps: List<Scrap>, lines: [Line]) -> Cart? {
   claim if result is some(cart) { cart.scraps == old scraps and cart.lines == lines }
   claim (result is not none)
@@ -77,7 +80,7 @@ pub fn Cart.restore(take scraps: List<Scrap>, lines: [Line]) -> Cart? {
   for at, line in lines {
     invariant cart.scraps == old scraps and cart.lines == lines[..at]
 
-    if not cart.is_lawful(line) { return none }
+    if not cart.can_record(line) { return none }
 
     cart.record(line)
   }
@@ -171,21 +174,25 @@ pub fn Cart.recite(edit self, line: Line) -> Bool {
   claim @lines == if result { old @lines + [line] } else { old @lines }
   claim @scraps == old @scraps
 
-  if not @is_lawful(line) or line.stretches().any(stretch => @said_as_reread.has(stretch)) {
-    return false
-  }
+  if not @can_record(line) or @repeats_reread_line(line) { return false }
 
   @record(line)
   true
 }
 
-fn Cart.is_lawful(self, line: Line) -> Bool {
+// The check for every line, new or restored. It takes earlier lines' words as they were saved.
+fn Cart.can_record(self, line: Line) -> Bool {
   claim result == keeps_the_rules(@scraps, @lines, line)
 
   if not @can_cut(line.head) or not @can_cut(line.tail) or not line.is_joined() { return false }
 
   stretches = line.stretches()
   not has_repeat(stretches) and not stretches.any(stretch => @said.has(stretch))
+}
+
+// The further check for a new line. It takes earlier lines' words as he rereads them.
+fn Cart.repeats_reread_line(self, line: Line) -> Bool {
+  line.stretches().any(stretch => @said_as_reread.has(stretch))
 }
 
 fn Cart.record(edit self, line: Line) {

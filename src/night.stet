@@ -73,7 +73,7 @@ pub fn Night.after(take past: Memory, seed: u64, litter: Size?) -> Night? {
     every at, was in (old past).scraps { night.cart.scraps[at] == was or night.revised.has(at) }
   }
 
-  claim (result is not none) == (is_lawful(old past) and (old past).nights < 1 << 56)
+  claim (result is not none) == (is_restorable(old past) and (old past).nights < 1 << 56)
 
   Memory { nights, scraps, lines, poems, .. } = take past
   if not memory.are_in_order(poems, lines.size, nights) { return none }
@@ -338,7 +338,7 @@ fn Night.stock(self) -> Text { @cart.remaining().with_noun("scrap", "scraps") }
 
 // However a night has gone, he'll accept what he remembers of it.
 pub proof fn Night.can_be_followed(self) {
-  claim if @memory_since(Extent {}) returns past { is_lawful(past) }
+  claim if @memory_since(Extent {}) returns past { is_restorable(past) }
 }
 
 // Whatever he hears, adding the update that's saved afterward brings what was kept up to date.
@@ -392,7 +392,8 @@ spec fn has_every_page(tipped: Set<List<Text>>, scraps: [Scrap]) -> Bool {
 
 spec fn words_of(scrap: Scrap) -> [Text] { scrap.passage.words.map(word => word.key) }
 
-spec fn is_lawful(past: Memory) -> Bool {
+// Each line keeps the rules, and is in just one poem.
+spec fn is_restorable(past: Memory) -> Bool {
   memory.is_history(past.poems, past.lines.size, past.nights)
     and every at, line in past.lines { keeps_the_rules(past.scraps, past.lines[..at], line) }
 }
