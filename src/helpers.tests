@@ -11,9 +11,11 @@ pub fn cart_of(writings: [Str]) -> Cart {
   cart
 }
 
+pub fn in_full(passage: Passage) -> Text { passage.opening + text.write(passage.words, "\n") }
+
 // Returns the passage as an older cart would have it.
 pub fn cut_as_before(passage: Passage) -> Passage {
-  chars = (passage.opening + text.write(passage.words, "\n")).char_list()
+  chars = in_full(passage).char_list()
   var older = Passage { opening: "", words: [] }, was_in_word = false
   for at, char in chars {
     is_in_word = is_in_older_word(chars, at, was_in_word)

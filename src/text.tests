@@ -1,6 +1,6 @@
-import ./helpers { cut_as_before }
+import ./helpers { cut_as_before, in_full }
 
-fn keys(writing: Str) -> List<Text> { read(writing).words.map(word => word.key) }
+fn keys(writing: Str) -> List<Text> { read(writing).keys() }
 
 fn sentences(writing: Str) -> List<Text> {
   read(writing).sentences().map(sentence => quote(sentence.words))
@@ -133,8 +133,6 @@ test "sentences end at a stop, but not after a title or inside a number" {
     == ["Dr. Ito was late", "Why", "It cost 3.50"]
   expect sentences("...").is_empty()
 }
-
-fn in_full(passage: Passage) -> Text { passage.opening + write(passage.words, "\n") }
 
 test "sentences are parted where they were put together, whatever is inside them" {
   inside = each("Dr. Ito", "e.g. Rome", "6 a.m.", "6 p.m.,", "tea etc.", "3.50", ".50", "$.50")
