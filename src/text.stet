@@ -1,6 +1,8 @@
 // Splits writing into words, and puts runs of them back together as they were written.
 import unicode
 
+part text/reread, text/respell
+
 pub data Word {
   spelling: Text,
   key: Text,  // Two words are the same word if their keys are equal.
@@ -268,115 +270,6 @@ fn part_gap(gap: Str) -> (Str, Str) {
 
 pub fn Passage.keys(self) -> List<Text> { @words.map(word => word.key) }
 
-// An older cart has words such as "B&B" and "£5" split at their marks, and a fix can leave "4,5" as
-// two. Returns the passage as he'd read it now, or none if that has the same words.
-pub fn Passage.reread(self) -> Passage? {
-  claim if result is some(passage) { as_written(passage) == as_written(self) }
-
-  if not @needs_rereading() { return none }
-
-  var writing = copy @opening
-  for word in @words {
-    writing.add(word.spelling)
-    writing.add(word.gap)
-  }
-
-  cut_into_words(writing)
-}
-
-// All that was ever in a word still is, so he need only look between them.
-fn Passage.needs_rereading(self) -> Bool {
-  var before: Str = "", marks: Str = @opening
-  for word in @words {
-    if would_join(marks, before, word.spelling) { return true }
-
-    (before, marks) = (word.spelling[..], word.gap[..])
-  }
-
-  would_join(marks, before, "")
-}
-
-// Returns true if the words on either side would take in any of these marks, or run together.
-fn would_join(marks: Str, before: Str, after: Str) -> Bool {
-  if marks == " " { return false }  // This only saves time.
-  if marks.is_empty() { return not before.is_empty() and not after.is_empty() }
-
-  chars = "{before}{marks}{after}".char_list()
-  start = before.char_count()
-  for at in start..start + marks.char_count() {
-    if is_in_word(chars, at, follows_word: at == start and start > 0) { return true }
-  }
-
-  false
-}
-
-// Puts `right` in place of each word that's the same as `wrong`.
-pub fn Passage.respell(edit self, wrong: Word, right: Word) {
-  claim is_respelled(old self, self, wrong, right)
-
-  var respelled = Passage { opening: @opening, words: [] }
-  for at, word in @words {
-    invariant is_respelled(
-      Passage { opening: @opening, words: @words[..at] },
-      respelled,
-      wrong,
-      right,
-    )
-
-    if word.key == wrong.key {
-      respelled.add_with_signs(right.spelling, word.gap)
-    } else {
-      respelled.words.push(word)
-    }
-  }
-
-  // The period after "Dt" no longer ends a sentence once that's "Dr".
-  respelled.mark_sentence_ends()
-  self = respelled
-}
-
-// Adds a word and its gap. The word takes in a sign on either side that one of its digits touches.
-fn Passage.add_with_signs(edit self, spelling: Str, gap: Str) {
-  claim as_written(self) == as_written(old self) + spelling.bytes + gap.bytes
-  claim @words.size == old @words.size + 1
-  claim every at, word in old @words {
-    @words[at].spelling == word.spelling and @words[at].key == word.key
-  }
-
-  claim @words.last() is some(last) and is_spelled(last, spelling)
-
-  marks = Text(@last_marks())
-  (before, after) = (sign_before(marks, spelling), sign_after(spelling, gap))
-  @drop_marks(before)
-  whole = before + spelling + after
-  rest = gap.strip_prefix(after) else panic("the sign is from this gap")
-  @words.push(Word { key: key_of(whole), spelling: whole, gap: rest })
-  proof is_spelled_with(@words[@words.size - 1], spelling, marks, gap)
-}
-
-fn Passage.last_marks(self) -> Str { @words.last()?.gap else @opening }
-
-fn Passage.drop_marks(edit self, last: Str) {
-  claim as_written(self) + last.bytes == as_written(old self)
-  claim bare(@words) == bare(old @words)
-
-  rest = Text(@last_marks().strip_suffix(last) else panic("the passage doesn't end in that"))
-  if @words.is_empty() { @opening = rest } else { @words[@words.size - 1].gap = rest }
-}
-
-fn sign_before(marks: Str, spelling: Str) -> Text {
-  sign_touching(marks.chars.last(), spelling.chars.first())
-}
-
-fn sign_after(spelling: Str, marks: Str) -> Text {
-  sign_touching(marks.chars.first(), spelling.chars.last())
-}
-
-fn sign_touching(mark: Char?, end_of_word: Char?) -> Text {
-  (some(sign), some(digit)) = (mark, end_of_word) else return ""
-  if is_sign(sign) and unicode.is_digit(digit) { "{sign}" } else { "" }
-}
-
 // Returns all of the passage on one line.
 pub fn Passage.writing(self) -> Text { @opening.replace("\n", " ") + write(@words, " ") }
 
@@ -412,33 +305,6 @@ pub spec fn quoted(words: [Word], line_break: [u8]) -> [u8] {
   written(words[..words.size - 1], line_break) + last.spelling.bytes
 }
 
-// Each `wrong` has become `right`. The other words, and all the punctuation, are as they were.
-pub spec fn is_respelled(before: Passage, after: Passage, wrong: Word, right: Word) -> Bool {
-  as_written(after)
-      == before.opening.bytes + before.words.flat_map(word => {
-        (if word.key == wrong.key { right.spelling } else { word.spelling }).bytes + word.gap.bytes
-      })
-    and after.words.size == before.words.size
-    and every at, word in before.words {
-      now = after.words[at]
-      if word.key == wrong.key {
-        is_spelled(now, right.spelling)
-      } else {
-        now.spelling == word.spelling and now.key == word.key
-      }
-    }
-}
-
-// The word is that spelling, with nothing else but the signs that its digits touch.
-spec fn is_spelled(word: Word, spelling: Str) -> Bool {
-  word.key == key_of(word.spelling)
-    and any before: Text, after: Text { word.spelling == with_signs(before, spelling, after) }
-}
-
-spec fn with_signs(before: Str, spelling: Str, after: Str) -> [u8] {
-  sign_before(before, spelling).bytes + spelling.bytes + sign_after(spelling, after).bytes
-}
-
 // The words without their punctuation.
 spec fn bare(words: [Word]) -> [(Text, Text)] { words.map(word => (word.spelling, word.key)) }
 
@@ -459,9 +325,4 @@ proof fn encodes_back(chars: [Char]) {
     encodes_back(chars[..chars.size - 1])
     utf8_push(encoded(chars[..chars.size - 1]), Int(u32(last)))
   }
-}
-
-proof fn is_spelled_with(word: Word, spelling: Str, before: Str, after: Str) {
-  require word.key == key_of(word.spelling), word.spelling == with_signs(before, spelling, after)
-  claim is_spelled(word, spelling)
 }

@@ -1,4 +1,4 @@
-import ./helpers { cut_as_before, in_full }
+import ./helpers { in_full }
 
 fn keys(writing: Str) -> List<Text> { read(writing).keys() }
 
@@ -177,71 +177,8 @@ test "anything but one bare word isn't a word" {
   expect read_word(writing) is none
 }
 
-test "a word that an older cart has split is whole when it's reread" {
-  links_added = runs_of_marks().filter(run => holds_a_word_together(run) and run.char_count() > 1)
-  for gap in every_sign() + links_added + ["&", "·"] {
-    words: List<Word> = [Word { spelling: "1", key: "1", gap }, read("2").words[0]]
-    expect Passage { opening: "", words }.reread() == read("1{gap}2")
-  }
-
-  expect Passage { opening: "$", words: read("5").words }.reread() == read("$5")
-}
-
-fn expect_reread(passage: Passage) {
-  afresh = read(in_full(passage))
-  is_the_same = afresh.words.map(word => word.spelling) == passage.words.map(word => word.spelling)
-  expect passage.reread() == if is_the_same { none } else { afresh }
-  expect afresh.reread() is none
-}
-
-test "an older passage is reread just when its words would differ, whatever marks it has" {
-  shape = each("aMb", "M7 at\n7M", "£7M£7", "7%M7", "M$7M", "at M7°M")
-  for run in runs_of_marks() { expect_reread(cut_as_before(read(shape.replace("M", run)))) }
-}
-
-test "a passage that's reread isn't tidied again" {
-  older = cut_as_before(read("Oh. \u{feff}A B&B. Yes").sentences()[1])
-  expect older.reread().map(in_full) == "\u{feff}A B&B. "
-}
-
 fn respelled(writing: Str, wrong: Str, right: Str) -> Passage {
   var passage = read(writing)
   passage.respell(read(wrong).words[0], read(right).words[0])
   passage
-}
-
-test "a respelled passage reads as if it had been typed that way" {
-  (writing, wrong, right, wanted) = each(
-    ("(Teh) end,\nof TEH Tehran", "teh", "the", "(the) end,\nof the Tehran"),
-    ("tom, Tom's tom-cat", "TOM", "Sam", "Sam, Tom's tom-cat"),
-    ("it’s cafe\u{301}", "CAFÉ", "tea-time", "it’s tea-time"),
-    ("Ask Dt. Ito", "dt", "Dr", "Ask Dr. Ito"),
-    ("On Elm St. We met", "st", "Street", "On Elm Street. We met"),
-    ("At 6 p.m. tom left", "tom", "Tom", "At 6 p.m. Tom left"),
-  )
-
-  expect respelled(writing, wrong, right) == read(wanted)
-}
-
-test "a word that's respelled beside any signs reads as if it had been typed that way" {
-  (before, after) = (each("", "(", "£", "°$", "£ "), each("", ",", "%", "€%", " %"))
-  right = each("5", "five", "5th", "A4", "£5", "5%", "٥")
-  shape = each("W", "at W now", "W W\nW")
-  expect respelled(shape.replace("W", "{before}teh{after}"), "teh", right)
-    == read(shape.replace("W", "{before}{right}{after}"))
-}
-
-test "respelling doesn't merge a word with the one beside it" {
-  expect respelled("4,teh", "teh", "5").keys() == ["4", "5"]
-  expect respelled("teh%teh", "teh", "5").keys() == ["5%", "5"]
-}
-
-test "a fixed passage is reread just when its words would differ, whatever the fix touches" {
-  marks: List<Text> = ["", ",", ":", "%", "£", "-", ".", " ", "\u{ad}", "\u{301}"]
-  (shape, right) = (each("4Mteh", "tehM4", "aMtehM", "MtehMteh"), each("5", "five", "£5"))
-  for first in marks {
-    for rest in marks.flat_map(second => marks.map(third => second + third)) {
-      expect_reread(respelled(shape.replace("M", first + rest), "teh", right))
-    }
-  }
 }
