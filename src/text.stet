@@ -1,7 +1,7 @@
 // Splits writing into words, and puts runs of them back together as they were written.
 import unicode
 
-part text/reread, text/respell
+part text/reread, text/respell, text/words
 
 pub data Word {
   spelling: Text,
@@ -30,12 +30,6 @@ const abbreviations: List<Text> = ["mr", "mrs", "ms", "dr", "st", "prof", "vs", 
 
 // These end in one that does only if a capital comes next.
 const closing_abbreviations: List<Text> = ["a.m", "p.m", "etc"]
-
-// Letters or digits are one word when all that's between them is one of these. They're read a mark
-// at a time, so what follows a link's first mark has to be a link too.
-const links: List<Text> = [
-  "'", ".", "&", "·", "-", "-'", "-.", "'-", ".-", "'-'", "'-.", ".-'", ".-.",
-]
 
 // The first and last of each run of marks, such as "?" and "。", that end a sentence.
 const stops = unicode.property_ranges("Sentence_Terminal") else panic("no such property")
@@ -136,75 +130,6 @@ fn tidy(writing: Str) -> Text {
 
   tidied
 }
-
-// Some punctuation is part of a word when it's in the middle: "don't", "half-price", "6:15".
-fn is_in_word(chars: [Char], at: Size, follows_word: Bool) -> Bool {
-  char = plain(chars[at])
-  if is_invisible(char) { return follows_word }
-  if can_begin_word(chars, at) { return true }
-
-  match char {
-    '\'' | '-' | '.' | '&' | '·' => follows_word and starts_link(chars, at)
-    ':' | ',' => visible_before(chars, at).is_digit() and visible_after(chars, at).is_digit()
-    else => follows_word and is_accent(char)
-  }
-}
-
-// A sign that touches a digit counts as the digit does, so "£5-£10" is one word.
-fn can_begin_word(chars: [Char], at: Size) -> Bool {
-  char = plain(chars[at])
-  if is_letter_or_digit(char) { return true }
-
-  is_sign(char)
-    and (unicode.is_digit(visible_before(chars, at)) or unicode.is_digit(visible_after(chars, at)))
-}
-
-fn starts_link(chars: [Char], start: Size) -> Bool {
-  var marks = ""
-  for at in start..chars.size {
-    char = plain(chars[at])
-    if is_invisible(char) { continue }
-    if can_begin_word(chars, at) { return links.has(marks) }
-
-    marks.push_char(char)
-  }
-
-  false
-}
-
-fn visible_before(chars: [Char], at: Size) -> Char {
-  plain(chars[..at].last_where(char => not is_invisible(char)) else ' ')
-}
-
-fn visible_after(chars: [Char], at: Size) -> Char {
-  plain(chars[at + 1..].first_where(char => not is_invisible(char)) else ' ')
-}
-
-fn key_of(spelling: Str) -> Text {
-  var visible = ""
-  for char in spelling.chars {
-    if not is_invisible(char) { visible.push_char(plain(char)) }
-  }
-
-  unicode.name_key(visible)
-}
-
-table plain(char: Char) -> Char {
-  '’' or '‘' or '´' or '`' or 'ʼ' => '\''
-  '\u{2010}' or '\u{2011}'        => '-'
-  else                            => char
-}
-
-// A soft hyphen or a joiner is invisible. So is a zero-width space, but it's there to part words.
-fn is_invisible(char: Char) -> Bool { unicode.is_default_ignorable(char) and char != '\u{200b}' }
-
-fn is_letter_or_digit(char: Char) -> Bool { unicode.is_letter(char) or unicode.is_digit(char) }
-
-fn is_sign(char: Char) -> Bool {
-  char is '%' | '°' or unicode.category(char) == :currency_symbol
-}
-
-fn is_accent(char: Char) -> Bool { unicode.category(char) is :nonspacing_mark | :spacing_mark }
 
 // `next_letter` begins the next word, and is a space if there's none.
 fn Word.has_stop(self, next_letter: Char) -> Bool {
