@@ -1,8 +1,5 @@
+// The tests in text/ share the helpers at the top of this file.
 import ./helpers { in_full }
-
-fn sentences(writing: Str) -> List<Text> {
-  read(writing).sentences().map(sentence => quote(sentence.words))
-}
 
 const sample_marks: List<Text> = ["", "-", "\u{2011}", "'", "’", ".", "&", "·", "!", " ", "\n"]
 
@@ -32,8 +29,10 @@ fn every_sign() -> List<Text> {
   signs
 }
 
-test "a quotation keeps its spelling and inner punctuation, on one line" {
-  expect quote(read("  (Dear   Sam,\r\ncome HOME.) ").words) == "Dear Sam, come HOME"
+fn respelled(writing: Str, wrong: Str, right: Str) -> Passage {
+  var passage = read(writing)
+  passage.respell(read(wrong).words[0], read(right).words[0])
+  passage
 }
 
 test "nothing that a terminal would obey gets through" {
@@ -51,33 +50,6 @@ test "tidying changes only spaces and control characters" (chars: List<Char>) {
 test "tidying leaves ordinary writing as it is" {
   printable = Text.from_chars(List<Char>.filled_by(94, at => Char(u8(33 + at))))
   expect tidy("{printable} é\n雨 ❤") == "{printable} é\n雨 ❤"
-}
-
-test "sentences end at a stop, but not after a title or inside a number" {
-  expect sentences("Dr. Ito was late. Why?! It cost 3.50")
-    == ["Dr. Ito was late", "Why", "It cost 3.50"]
-  expect sentences("...").is_empty()
-}
-
-test "sentences are parted where they were put together, whatever is inside them" {
-  inside = each("Dr. Ito", "e.g. Rome", "6 a.m.", "6 p.m.,", "tea etc.", "3.50", ".50", "$.50")
-  (last_word, stop) =
-    (each("rain", "6", "p.m", "etc", "prof"), each(".", "?", ".!", "。", "؟", "।"))
-
-  // Nothing tells this from a title before a name.
-  if (last_word, stop) == ("prof", ".") { return }
-
-  first = "We had {inside} and then {last_word}{stop} "
-  expect read("{first}It rained.").sentences().map(in_full) == [first, "It rained."]
-}
-
-test "a sentence needn't start with a capital" {
-  expect sentences("it rained. 50 came...5 left") == ["it rained", "50 came", "5 left"]
-}
-
-test "a sentence keeps the marks that open it" {
-  expect read(`Hello. "Is it you?" (I asked.) ¿Qué?No`).sentences().map(in_full)
-    == ["Hello. ", `"Is it you?" `, "(I asked.) ", "¿Qué?", "No"]
 }
 
 test "reading loses nothing" (writing: Text) {
@@ -100,10 +72,4 @@ test "anything but one bare word isn't a word" {
   writing =
     each("", "*", "the!", "'tis", "-ish", "e.g.", "a/b", "a b", "a\u{200b}b", "\u{feff}a", "a\u{7}")
   expect read_word(writing) is none
-}
-
-fn respelled(writing: Str, wrong: Str, right: Str) -> Passage {
-  var passage = read(writing)
-  passage.respell(read(wrong).words[0], read(right).words[0])
-  passage
 }
