@@ -65,7 +65,7 @@ fn sign_after(spelling: Str, marks: Str) -> Text {
 
 fn sign_touching(mark: Char?, end_of_word: Char?) -> Text {
   (some(sign), some(digit)) = (mark, end_of_word) else return ""
-  if is_sign(sign) and unicode.is_digit(digit) { "{sign}" } else { "" }
+  if is_sign_of_number([sign, digit], at: 0) { "{sign}" } else { "" }
 }
 
 // The terms that the claims use.

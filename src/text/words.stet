@@ -7,29 +7,35 @@ const links: List<Text> = [
   "'", ".", "&", "·", "-", "-'", "-.", "'-", ".-", "'-'", "'-.", ".-'", ".-.",
 ]
 
+const first_marks_of_links = Set.of(links.filter_map(link => link.chars.first())).keys()
+
 // Some punctuation is part of a word when it's in the middle: "don't", "half-price", "6:15".
 fn is_in_word(chars: [Char], at: Size, follows_word: Bool) -> Bool {
   char = plain(chars[at])
   if is_invisible(char) { return follows_word }
   if can_begin_word(chars, at) { return true }
+  if char is ':' | ',' and is_between_digits(chars, at) { return true }
 
-  match char {
-    '\'' | '-' | '.' | '&' | '·' => follows_word and starts_link(chars, at)
-    ':' | ',' => visible_before(chars, at).is_digit() and visible_after(chars, at).is_digit()
-    else => follows_word and is_accent(char)
-  }
+  follows_word and (starts_link(chars, at) or is_accent(char))
+}
+
+fn can_begin_word(chars: [Char], at: Size) -> Bool {
+  is_letter_or_digit(plain(chars[at])) or is_sign_of_number(chars, at)
 }
 
 // A sign that touches a digit counts as the digit does, so "£5-£10" is one word.
-fn can_begin_word(chars: [Char], at: Size) -> Bool {
-  char = plain(chars[at])
-  if is_letter_or_digit(char) { return true }
-
-  is_sign(char)
+fn is_sign_of_number(chars: [Char], at: Size) -> Bool {
+  is_sign(chars[at])
     and (unicode.is_digit(visible_before(chars, at)) or unicode.is_digit(visible_after(chars, at)))
 }
 
+fn is_between_digits(chars: [Char], at: Size) -> Bool {
+  visible_before(chars, at).is_digit() and visible_after(chars, at).is_digit()
+}
+
 fn starts_link(chars: [Char], start: Size) -> Bool {
+  if not first_marks_of_links.has(plain(chars[start])) { return false }  // This only saves time.
+
   var marks = ""
   for at in start..chars.size {
     char = plain(chars[at])

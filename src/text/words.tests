@@ -16,6 +16,10 @@ test "letters or digits are one word just when the marks between them hold it to
   }
 }
 
+test "every link that's listed holds a word together" {
+  for link in links { expect keys("rock{link}roll").size == 1 }
+}
+
 test "marks before or after a word are no part of it" {
   for run in runs_of_marks() { expect keys("{run}rain{run}") == ["rain"] }
 }
