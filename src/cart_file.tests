@@ -5,6 +5,7 @@ import server/scenarios {
 }
 import tasks
 import ./end_to_end/tool { complaint, expect_refusal, numbered_lines, on_cart, visit, with_tool }
+import ./helpers { first_night }
 
 const coffee = "/paste the good coffee\n/paste coffee for once\nCoffee.\n"
 const rain = "/paste in the rain\n/paste rain at noon\nRain.\n"
@@ -51,7 +52,7 @@ test "he leaves alone a cart that's damaged" with scenarios {
 
 test "he leaves alone a cart that holds a line twice" with scenarios {
   with_tool(() => {
-    var night = Night(1, 0)
+    var night = first_night()
     for typed in coffee.lines() { _ = night.hear(typed) }
 
     var past = night.memory_since(Extent {})

@@ -1,4 +1,5 @@
-import ./night { Night, Paper }
+import ./helpers { first_night }
+import ./night { Paper }
 
 fn read(file: [u8]) -> Memory {
   header = read_header(file.first_items(header_size), file.size)
@@ -7,7 +8,7 @@ fn read(file: [u8]) -> Memory {
 
 // Returns the file of a night that's saved after each line, and all that he remembers by its end.
 fn record(tipped: [Text], typed: [Text], litter: Size = 0) -> (List<u8>, Memory) {
-  var night = Night(1, litter), kept = memory.Extent {}, header = Header {}, body = List<u8>()
+  var night = first_night(litter), kept = memory.Extent {}, header = Header {}, body = List<u8>()
   night.tip([Paper { file_name: "notes.txt", lines: tipped }])
   for line in typed + ["/done"] {
     _ = night.hear(line)

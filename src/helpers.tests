@@ -1,5 +1,7 @@
 import unicode
 import ./cart { Cart, Scrap }
+import ./memory { Memory }
+import ./night { Night }
 import ./text { Passage, Word }
 
 pub fn cart_of(writings: [Str]) -> Cart {
@@ -9,6 +11,10 @@ pub fn cart_of(writings: [Str]) -> Cart {
   }
 
   cart
+}
+
+pub fn first_night(litter: Size = 0, seed: u64 = 1) -> Night {
+  Night.after(Memory {}, seed, litter) else panic("an empty cart breaks no rule")
 }
 
 pub fn in_full(passage: Passage) -> Text { passage.opening + text.write(passage.words, "\n") }

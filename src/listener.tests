@@ -1,7 +1,7 @@
 // Sits beside the sweeper, and checks the rules against nothing but what's typed and printed. It
 // shares no code with him, so it has its own idea of words and of what touches on what.
 import unicode
-import ./helpers { cut_as_before }
+import ./helpers { cut_as_before, first_night }
 import ./memory { Extent, Memory }
 import ./night { Night }
 
@@ -63,7 +63,7 @@ pub type Listener {
 }
 
 pub fn Listener.new(seed: u64 = 0, litter: Size = 0) -> Listener {
-  var listener = Listener { night: Night(seed, litter) }
+  var listener = Listener { night: first_night(litter, seed) }
   listener.note_litter(litter)
   expect listener.night.greeting()[0].contains("with {litter} scrap")
   listener

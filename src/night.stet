@@ -50,11 +50,6 @@ pub type Night {
   // Every line is in just one poem.
   claim @number >= 1 and memory.is_history(@poems, @cart.lines.size, @number)
 
-// Begins the first night.
-pub fn Night.new(seed: u64, litter: Size) -> Night {
-  Night.after(Memory {}, seed, litter) else panic("an empty cart breaks no rule")
-}
-
 // Begins the night after those that he remembers. Returns none if they broke his rules.
 pub fn Night.after(take past: Memory, seed: u64, litter: Size?) -> Night? {
   // It's the next night, and he has every scrap, line and poem in its old place.

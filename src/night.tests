@@ -1,10 +1,10 @@
-import ./helpers { cut_as_before }
+import ./helpers { cut_as_before, first_night }
 
 // Returns the reply without the blank lines around it.
 fn Night.reply(edit self, typed: Str) -> Text { @hear(typed).join("\n").trim_chars("\n") }
 
 test "a line can be unpicked after later poems" {
-  var night = Night(1, 0)
+  var night = first_night()
   expect night.reply("/unpick 1") == "He hasn't said a line yet."
 
   _ = night.reply("I waited in the rain. Oh, Rain for the roses! I fed the cat. Cat on a wall.")
@@ -25,7 +25,7 @@ test "a line can be unpicked after later poems" {
 }
 
 test "a line break is a space in the line, and a slash where it's unpicked" {
-  var night = Night(1, 0)
+  var night = first_night()
   for line in ["/paste", "--", "Oh!", "I waited in the rain", "again", "", "rain", "for roses"] {
     _ = night.hear(line)
   }
@@ -43,7 +43,7 @@ test "a line break is a space in the line, and a slash where it's unpicked" {
 }
 
 test "unpicking shows just the near part of a long scrap" {
-  var night = Night(1, 0)
+  var night = first_night()
   padding = "la, ".repeat(100)
   _ = night.reply("{padding}I waited in the rain, {padding}end. Rain for the roses.")
   _ = night.reply("storm")
@@ -52,7 +52,7 @@ test "unpicking shows just the near part of a long scrap" {
 }
 
 test "an ellipsis is shown only where words are left out" {
-  var night = Night(1, 0)
+  var night = first_night()
   (before, after) = (each(25, 26), each(25, 26))
   _ = night.reply(
     "{"la, ".repeat(before)}I waited in the rain{", la".repeat(after)}. Rain for the roses."
@@ -63,7 +63,7 @@ test "an ellipsis is shown only where words are left out" {
 }
 
 test "a piece's brackets can be told from its scrap's own" {
-  var night = Night(1, 0)
+  var night = first_night()
   for line in ["/paste [out in rain] out in rain", "/paste rain for roses", "storm"] {
     _ = night.hear(line)
   }
@@ -89,7 +89,7 @@ fn most_bracketed(shown: Str) -> Text {
 
 test "whatever brackets a scrap has, the most are around the piece" (gaps: [List<Mark>; 4]) {
   marks = gaps.map(gap => gap.map(mark => mark.typed).join(""))
-  var night = Night(1, 0)
+  var night = first_night()
   _ = night.hear("/paste {marks[0]}out {marks[1]}in {marks[2]}rain{marks[3]}")
   _ = night.hear("/paste rain for roses")
   said = night.reply("storm")
@@ -98,13 +98,13 @@ test "whatever brackets a scrap has, the most are around the piece" (gaps: [List
 }
 
 test "a mistyped command doesn't fall into the cart" {
-  var night = Night(1, 0)
+  var night = first_night()
   expect night.reply("/unpik 1") == "He doesn't follow. /help lists what he understands."
   expect night.cart.scraps.is_empty()
 }
 
 test "each pasted paragraph is a scrap, and the used ones leave the list" {
-  var night = Night(1, 0)
+  var night = first_night()
   _ = night.reply("/paste")
   for line in ["- milk", "/ eggs", " ", "", "***", "", "I waited in", "the rain"] {
     expect night.hear(line).is_empty()
@@ -121,26 +121,26 @@ test "each pasted paragraph is a scrap, and the used ones leave the list" {
 }
 
 test "a paste that's cut off by the end of the night still counts" {
-  var night = Night(1, 0)
+  var night = first_night()
   for line in ["/paste", "milk", "/quit"] { _ = night.hear(line) }
 
   expect night.is_over and night.farewell().has("(1 picked up, 1 in the cart)")
 }
 
 test "sweeping refills the cart" {
-  var night = Night(1, 5)
+  var night = first_night(litter: 5)
   expect night.reply("/sweep") == "He sweeps another street. (100 picked up, 105 in the cart)"
 }
 
 test "he understands every command that /help lists" {
-  var night = Night(1, 0)
+  var night = first_night()
   commands = night.reply("/help")
     .lines()
     .filter(line => line.starts_with("/"))
     .map(line => Text(line.cut_text("  ").0))
   expect commands.size == 8
   for command in commands {
-    var fresh = Night(1, 0)
+    var fresh = first_night()
     expect not fresh.reply(command).contains("doesn't follow")
   }
 }
@@ -153,7 +153,7 @@ test "each of your sentences is one scrap" {
     ("It cost $.50 today.", 1),
   )
 
-  var night = Night(1, 0)
+  var night = first_night()
   _ = night.reply(typed)
   expect night.cart.scraps.size == count
 }
@@ -179,25 +179,25 @@ test "a part of your word, or of a scrap's, is enough for a poem" {
     ("my rain-soaked coat", "coat for rain", "My umbrella.", "my rain-soaked coat for rain"),
   )
 
-  var night = Night(1, 0)
+  var night = first_night()
   expect night.reply_from([head, tail], told) == one_line(1, line, left: 1)
 }
 
 test "a short or small part isn't enough" {
-  var night = Night(1, 0)
+  var night = first_night()
   scraps = ["my new e-bike", "e-bike for sale", "a jack-in-the-box for sale"]
   expect night.reply_from(scraps, "An e-mail.") == no_poem(nothing_relevant, left: 4)
   expect night.reply("Over-the-counter.") == no_poem(nothing_relevant, left: 5)
 }
 
 test "scraps that share only a part of a word won't join" {
-  var night = Night(1, 0)
+  var night = first_night()
   scraps = ["I was rain-soaked", "rain at noon", "soaked by drizzle"]
   expect night.reply_from(scraps, "Rain.") == no_poem(nothing_joins, left: 4)
 }
 
 test "he doesn't cut a word at its ampersand" {
-  var night = Night(1, 0)
+  var night = first_night()
   expect night.reply_from(["stayed at B&B", "B is home"], "I stayed home.")
     == no_poem(nothing_joins, left: 3)
   expect night.reply_from(["B&B by night"], "B&B.")
@@ -206,7 +206,7 @@ test "he doesn't cut a word at its ampersand" {
 }
 
 test "he doesn't cut a word at a hyphen that has an apostrophe beside it" {
-  var night = Night(1, 0)
+  var night = first_night()
   expect night.reply_from(["danced to rock-'n'-roll", "rock the baby"], "Rock.")
     == no_poem(nothing_joins, left: 3)
   expect night.reply_from(["rock-'n'-roll all night"], "Rock.")
@@ -222,7 +222,7 @@ test "he doesn't cut a word at a hyphen that has an apostrophe beside it" {
 }
 
 test "he keeps a number's sign" {
-  var night = Night(1, 0)
+  var night = first_night()
   expect night.reply_from(["£5 for rain", "rain costs 50%"], "Rain.")
     == one_line(1, "£5 for rain costs 50%", left: 1)
   expect night.reply("/unpick") == """
@@ -236,7 +236,7 @@ test "he keeps a number's sign" {
 }
 
 test "he knows plain forms of short and foreign words" {
-  var night = Night(1, 0)
+  var night = first_night()
   expect night.reply_from(["my old CD", "CD for sale"], "I sold my CDs.")
     == one_line(1, "my old CD for sale", left: 1)
   for at, (scrap, told) in [
@@ -252,7 +252,7 @@ test "he knows plain forms of short and foreign words" {
 }
 
 test "he uses nothing up on a word that only looks like another" {
-  var night = Night(1, 0)
+  var night = first_night()
   expect night.reply_from(["the bell rang", "rang at noon"], "A mountain range.")
     == no_poem(nothing_relevant, left: 3)
   for at, (scrap, told) in [
@@ -270,7 +270,7 @@ test "he uses nothing up on a word that only looks like another" {
 }
 
 test "three words that met across a join don't meet again, and he finds another line" {
-  var night = Night(1, 0)
+  var night = first_night()
   expect night.reply_from(["the good coffee", "coffee for once"], "Coffee.")
     == one_line(1, "the good coffee for once", left: 1)
   expect night.reply_from(["very good coffee", "coffee for two"], "Coffee.")
@@ -280,7 +280,7 @@ test "three words that met across a join don't meet again, and he finds another 
 }
 
 test "three words that met across a join aren't cut from a scrap later" {
-  var night = Night(1, 0)
+  var night = first_night()
   expect night.reply_from(["the good coffee", "coffee for once"], "Coffee.")
     == one_line(1, "the good coffee for once", left: 1)
   expect night.reply_from(["good coffee for", "for coffee lovers"], "Coffee.")
@@ -288,7 +288,7 @@ test "three words that met across a join aren't cut from a scrap later" {
 }
 
 test "three words of a piece don't meet across a later join, in any capitals or punctuation" {
-  var night = Night(1, 0)
+  var night = first_night()
   expect night.reply_from(["good coffee for", "for coffee lovers"], "Coffee.")
     == one_line(1, "good coffee for coffee lovers", left: 1)
   expect night.reply_from(["very GOOD coffee", "Coffee, for once"], "Coffee.")
@@ -297,12 +297,12 @@ test "three words of a piece don't meet across a later join, in any capitals or 
 
 test "the three words across a join don't repeat its own head or tail" {
   (head, tail) = each(("rain rain rain", "rain rain again"), ("more rain rain", "rain rain rain"))
-  var night = Night(1, 0)
+  var night = first_night()
   expect night.reply_from([head, tail], "Rain.") == no_poem(nothing_joins, left: 3)
 }
 
 test "a stretch doesn't run from one line into the next" {
-  var night = Night(1, 0)
+  var night = first_night()
   expect night.reply_from(["the good coffee", "coffee for once"], "Coffee.")
     == one_line(1, "the good coffee for once", left: 1)
   expect night.reply_from(["more hot tea", "tea for two"], "Tea.")
@@ -312,7 +312,7 @@ test "a stretch doesn't run from one line into the next" {
 }
 
 test "a word with hyphens is one word of a stretch" {
-  var night = Night(1, 0)
+  var night = first_night()
   expect night.reply_from(["my rain-soaked coat", "coat for rain"], "Rain.")
     == one_line(1, "my rain-soaked coat for rain", left: 1)
   expect night.reply_from(["my rain soaked coat", "coat in drizzle"], "Rain.")
@@ -320,7 +320,7 @@ test "a word with hyphens is one word of a stretch" {
 }
 
 test "/poems shows each poem under all that you typed for it, and no answer that had none" {
-  var night = Night(1, 0)
+  var night = first_night()
   expect night.reply("/poems") == "He has no poems to show."
   expect night.reply("/poems 1") == "He has no poems to show."
 
@@ -337,7 +337,7 @@ test "/poems shows each poem under all that you typed for it, and no answer that
 }
 
 test "there's no night before the first or after tonight" {
-  var night = Night(1, 0)
+  var night = first_night()
   number = each("0", "2", "-1", "last", "99999999999999999999")
   expect night.reply("/poems {number}") == "There's no such night. They go from 1 to 1."
 }
@@ -347,7 +347,7 @@ fn paper(file_name: Str, writing: Str) -> Paper {
 }
 
 test "a tipped paragraph is skipped just when a tipped scrap has the same words in the same order" {
-  var night = Night(1, 0)
+  var night = first_night()
   _ = night.reply_from(["snow by night"], "Don't go.")
   night.tip([paper("a", "in the rain\n\nIn the\nRAIN!\n\nrain at noon\n\nsnow by night")])
   expect night.reply("Umbrella.").starts_with("   1  in the rain at noon\n")
@@ -378,7 +378,7 @@ test "he brings 300 scraps on the first night, and 100 on later ones" {
 }
 
 fn two_poems() -> Memory {
-  var night = Night(1, 0)
+  var night = first_night()
   _ = night.reply_from(["the good coffee", "coffee for once"], "Coffee.")
   _ = night.reply_from(["in the rain", "rain at noon"], "Rain.")
   night.memory_since(Extent {})
@@ -423,7 +423,7 @@ test "he refuses a memory that breaks his rules" {
 }
 
 test "the updates to his memory add up to all of it" {
-  var night = Night(1, 3), kept = Memory {}
+  var night = first_night(litter: 3), kept = Memory {}
   for typed in ["/paste in the rain", "/paste rain at noon", "Rain.", "/poems", "/sweep", "Bus."] {
     _ = night.hear(typed)
     expect kept.add(night.memory_since(kept.extent()))
@@ -432,7 +432,7 @@ test "the updates to his memory add up to all of it" {
 }
 
 test "fixes reach his memory in order, however many lines go between saves" {
-  var night = Night(1, 0), kept = Memory {}, extent = Extent {}
+  var night = first_night(), kept = Memory {}, extent = Extent {}
   typed = ["/paste a b", "/fix a x", "/fix b a", "/paste a c", "/fix a b", "/fix x a", "/fix c C"]
   lines_per_save = each(1..=7)
   for lines in typed.chunks(lines_per_save) {
@@ -446,7 +446,7 @@ test "fixes reach his memory in order, however many lines go between saves" {
 }
 
 test "a fix doesn't count a used scrap, or change how its line is shown or unpicked" {
-  var night = Night(1, 0)
+  var night = first_night()
   _ = night.reply_from(["Tom: in teh rain", "rain at noon", "teh Tom"], "Rain.")
   (poems, unpicked) = (night.reply("/poems"), night.reply("/unpick 1"))
   expect unpicked.contains("Tom: [in teh rain]")
@@ -455,7 +455,7 @@ test "a fix doesn't count a used scrap, or change how its line is shown or unpic
 }
 
 test "a fix doesn't bring back three words that he has said" {
-  var night = Night(1, 0)
+  var night = first_night()
   _ = night.reply_from(["the good coffee", "coffee for once"], "Coffee.")
   expect night.reply_from(["teh good coffee", "coffee at noon"], "/fix teh the")
     == "(1 fixed, 3 in the cart)"
@@ -463,14 +463,14 @@ test "a fix doesn't bring back three words that he has said" {
 }
 
 test "a fix is only text during a paste" {
-  var night = Night(1, 0)
+  var night = first_night()
   for line in ["/paste teh end", "/paste", "/fix teh the", "/done"] { _ = night.hear(line) }
 
   expect night.cart.scraps.map(scrap => scrap.passage.writing()) == ["teh end", "/fix teh the"]
 }
 
 test "a fix doesn't take a part of a word" {
-  var night = Night(1, 0)
+  var night = first_night()
   for scrap in ["we r in R&D", "la meva cel·la", "a U.S.-based firm, based here--based & proud"] {
     _ = night.hear("/paste {scrap}")
   }
@@ -488,7 +488,7 @@ test "a fix doesn't take a part of a word" {
 }
 
 test "a fix takes a number with its sign" {
-  var night = Night(1, 0)
+  var night = first_night()
   for scrap in ["zithers at £5", "5 more zithers", "20° or 9€ or £5-£10"] {
     _ = night.hear("/paste {scrap}")
   }
@@ -506,7 +506,7 @@ test "a fix takes a number with its sign" {
 }
 
 test "a number that a fix puts beside a sign keeps that sign" {
-  var night = Night(1, 0)
+  var night = first_night()
   _ = night.reply_from(["£five for rain", "rain costs 5O%"], "/fix five 5")
   _ = night.reply("/fix 5O 50")
   expect night.reply("Rain.") == one_line(1, "£5 for rain costs 50%", left: 1)
@@ -517,7 +517,7 @@ fn Night.next(self) -> Night {
 }
 
 test "two words that a fix left touching are one from the next night on" {
-  var first = Night(1, 0)
+  var first = first_night()
   _ = first.reply_from(["at 4,teh"], "/fix teh 5")
   expect first.reply("/fix 4,5 six") == "(0 fixed, 1 in the cart)"
 
