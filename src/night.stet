@@ -8,6 +8,8 @@ import ./street { Street }
 import ./subject { Subject }
 import ./text { Passage }
 
+part night/saving, night/tipping
+
 const help: List<Text> = [
   "/unpick N     show where line N came from, or the last line if there's no N",
   "/poems N      show the poems of night N, or all of them if there's no N",
@@ -26,9 +28,6 @@ const scraps_per_sweep = 100
 const nothing_relevant = "\"Nothing left in the cart touches on that,\" he says."
 const nothing_joins = "\"I've a little on that,\" he says, \"but nothing that will join up.\""
 const needs_two_words = "He needs two words, such as /fix teh the."
-
-// A text file that's tipped into the cart.
-pub data Paper { file_name: Text, lines: List<Text> }
 
 pub type Night {
   cart: Cart,
@@ -79,76 +78,6 @@ pub fn Night.after(take past: Memory, seed: u64, litter: Size?) -> Night? {
   var night = Night { cart, street: Street(seed), number: try Size.of(nights + 1), poems, revised }
   night.sweep(litter else if nights == 0 { first_litter } else { later_litter })
   night
-}
-
-pub fn Night.extent(self) -> Extent {
-  Extent {
-    nights: @number,
-    scraps: @cart.scraps.size,
-    lines: @cart.lines.size,
-    poems: @poems.size,
-    revisions: @revised.size,
-  }
-}
-
-// Returns the update that brings his memory on from an earlier extent.
-pub fn Night.memory_since(self, earlier: Extent) -> Memory {
-  claim result.nights == @number and @cart.scraps[..earlier.scraps] + result.scraps == @cart.scraps
-  claim @cart.lines[..earlier.lines] + result.lines == @cart.lines
-  claim @poems[..earlier.poems] + result.poems == @poems
-
-  // It has what each earlier scrap now says, if that has been revised since.
-  claim every revision in result.revisions {
-    revision.scrap < earlier.scraps and revision.passage == @cart.scraps[revision.scrap].passage
-  }
-
-  claim every scrap in @revised[earlier.revisions..] {
-    scrap >= earlier.scraps or any revision in result.revisions { revision.scrap == scrap }
-  }
-
-  Memory {
-    nights: @number,
-    scraps: @cart.scraps[earlier.scraps..],
-    lines: @cart.lines[earlier.lines..],
-    poems: @poems[earlier.poems..],
-    revisions: @revised[earlier.revisions..]
-      .filter(scrap => scrap < earlier.scraps)
-      .map(scrap => Revision { scrap, passage: @cart.scraps[scrap].passage }),
-  }
-}
-
-// Each paragraph is a scrap, as in a paste, unless its words have been tipped in before.
-pub fn Night.tip(edit self, papers: [Paper]) {
-  claim @cart.lines == old @cart.lines
-  claim repeats_no_page(@cart.scraps, from: old @cart.scraps.size)
-
-  var tipped = Set<List<Text>>()
-  for at, scrap in @cart.scraps {
-    invariant has_every_page(tipped, @cart.scraps[..at])
-
-    if scrap.source is :page(_) {
-      tipped.add(scrap.passage.keys())
-
-      // Only a used page can still have older words. The rest were reread as the night began.
-      if not @cart.holds(at) and scrap.passage.reread() is some(passage) {
-        tipped.add(passage.keys())
-      }
-    }
-  }
-
-  for paper in papers {
-    invariant has_every_page(tipped, @cart.scraps)
-    invariant repeats_no_page(@cart.scraps, from: old @cart.scraps.size)
-
-    for passage in take text.read_paragraphs(paper.lines.map(line => Text(unicode.trim(line)))) {
-      invariant has_every_page(tipped, @cart.scraps)
-      invariant repeats_no_page(@cart.scraps, from: old @cart.scraps.size)
-
-      if tipped.add(passage.keys()) {
-        @cart.gather(Scrap { source: :page(paper.file_name), passage })
-      }
-    }
-  }
 }
 
 pub fn Night.greeting(self) -> List<Text> {
@@ -331,36 +260,6 @@ fn Night.sweep(edit self, scraps: Size) {
 
 fn Night.stock(self) -> Text { @cart.remaining().with_noun("scrap", "scraps") }
 
-// However a night has gone, he'll accept what he remembers of it.
-pub proof fn Night.can_be_followed(self) {
-  claim if @memory_since(Extent {}) returns past { is_restorable(past) }
-}
-
-// Whatever he hears, adding the update that's saved afterward brings what was kept up to date.
-pub fn Night.loses_nothing(take self, typed: Str) -> Bool {
-  claim result
-
-  var night = self, kept = night.memory_since(Extent {})
-  earlier = night.extent()
-  _ = night.hear(typed)
-  update = night.memory_since(earlier)
-  prove memory.with_revisions(kept.scraps, update.revisions) == night.cart.scraps[..earlier.scraps]
-  kept.add(update) and kept == night.memory_since(Extent {})
-}
-
-// So does adding the update that's saved as a night begins, whichever scraps he has reread.
-pub fn loses_nothing_overnight(take past: Memory, seed: u64, litter: Size?) -> Bool {
-  require past.revisions.is_empty()
-  claim result
-
-  var kept = past
-  night = Night.after(kept, seed, litter) else return true
-  earlier = kept.extent()
-  update = night.memory_since(earlier)
-  prove memory.with_revisions(kept.scraps, update.revisions) == night.cart.scraps[..earlier.scraps]
-  kept.add(update) and kept == night.memory_since(Extent {})
-}
-
 // The terms that the claims use.
 
 // Every scrap is in its old place, from its old source. Any that has changed is one of these, and
@@ -371,21 +270,6 @@ spec fn differs_only_at(revised: [Size], before: Cart, after: Cart) -> Bool {
       or (revised.has(at) and before.may_fix(at) and after.scraps[at].source == scrap.source)
   }
 }
-
-// From that position on, no scrap has the same words as a page before it.
-spec fn repeats_no_page(scraps: [Scrap], from: Size) -> Bool {
-  every later in from..scraps.size, earlier in 0..later {
-    if scraps[earlier].source is :page(_) { words_of(scraps[earlier]) != words_of(scraps[later]) }
-  }
-}
-
-spec fn has_every_page(tipped: Set<List<Text>>, scraps: [Scrap]) -> Bool {
-  every scrap in scraps {
-    if scrap.source is :page(_) { tipped.has(words_of(scrap)) }
-  }
-}
-
-spec fn words_of(scrap: Scrap) -> [Text] { scrap.passage.words.map(word => word.key) }
 
 // Each line keeps the rules, and is in just one poem.
 spec fn is_restorable(past: Memory) -> Bool {

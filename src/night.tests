@@ -1,7 +1,27 @@
-import ./helpers { cut_as_before, first_night }
+// The tests in night/ share the helpers at the top of this file.
+import ./helpers { first_night }
 
 // Returns the reply without the blank lines around it.
 fn Night.reply(edit self, typed: Str) -> Text { @hear(typed).join("\n").trim_chars("\n") }
+
+// Pastes each scrap, and then returns his reply to what he's told.
+fn Night.reply_from(edit self, scraps: [Str], told: Str) -> Text {
+  for scrap in scraps { _ = @hear("/paste {scrap}") }
+
+  @reply(told)
+}
+
+fn Night.next(self) -> Night {
+  Night.after(@memory_since(Extent {}), 1, 0) else panic("he refused his own memory")
+}
+
+fn one_line(number: Int, line: Str, left: Int) -> Text {
+  "   {number}  {line}\n\n(2 used, 1 of yours picked up, {left} in the cart)"
+}
+
+fn no_poem(reason: Str, left: Int) -> Text {
+  "{reason}\n(0 used, 1 of yours picked up, {left} in the cart)"
+}
 
 test "a line can be unpicked after later poems" {
   var night = first_night()
@@ -156,21 +176,6 @@ test "each of your sentences is one scrap" {
   var night = first_night()
   _ = night.reply(typed)
   expect night.cart.scraps.size == count
-}
-
-// Pastes each scrap, and then returns his reply to what he's told.
-fn Night.reply_from(edit self, scraps: [Str], told: Str) -> Text {
-  for scrap in scraps { _ = @hear("/paste {scrap}") }
-
-  @reply(told)
-}
-
-fn one_line(number: Int, line: Str, left: Int) -> Text {
-  "   {number}  {line}\n\n(2 used, 1 of yours picked up, {left} in the cart)"
-}
-
-fn no_poem(reason: Str, left: Int) -> Text {
-  "{reason}\n(0 used, 1 of yours picked up, {left} in the cart)"
 }
 
 test "a part of your word, or of a scrap's, is enough for a poem" {
@@ -342,34 +347,6 @@ test "there's no night before the first or after tonight" {
   expect night.reply("/poems {number}") == "There's no such night. They go from 1 to 1."
 }
 
-fn paper(file_name: Str, writing: Str) -> Paper {
-  Paper { file_name, lines: writing.lines().map(line => Text(line)) }
-}
-
-test "a tipped paragraph is skipped just when a tipped scrap has the same words in the same order" {
-  var night = first_night()
-  _ = night.reply_from(["snow by night"], "Don't go.")
-  night.tip([paper("a", "in the rain\n\nIn the\nRAIN!\n\nrain at noon\n\nsnow by night")])
-  expect night.reply("Umbrella.").starts_with("   1  in the rain at noon\n")
-
-  night.tip([
-    paper("b", "Rain, at noon\n\nthe rain in\n\nin the\n\nin therain\n\ndon't go"),
-    paper("c", "Don’t go\n\nin the rains"),
-  ])
-  expect night.reply("/cart") == """
-       1  something you pasted in: snow by night
-       2  something you said: Don't go.
-       5  a page of a: snow by night
-       6  something you said: Umbrella.
-       7  a page of b: the rain in
-       8  a page of b: in the
-       9  a page of b: in therain
-      10  a page of b: don't go
-      11  a page of c: in the rains
-    (9 in the cart)
-    """
-}
-
 test "he brings 300 scraps on the first night, and 100 on later ones" {
   first = Night.after(Memory {}, 1, none) else panic("refused")
   second = Night.after(first.memory_since(Extent {}), 1, none) else panic("refused")
@@ -420,29 +397,6 @@ test "he refuses a memory that breaks his rules" {
   }
 
   expect Night.after(past, 1, 0) is none
-}
-
-test "the updates to his memory add up to all of it" {
-  var night = first_night(litter: 3), kept = Memory {}
-  for typed in ["/paste in the rain", "/paste rain at noon", "Rain.", "/poems", "/sweep", "Bus."] {
-    _ = night.hear(typed)
-    expect kept.add(night.memory_since(kept.extent()))
-    expect kept == night.memory_since(Extent {}) and kept.extent() == night.extent()
-  }
-}
-
-test "fixes reach his memory in order, however many lines go between saves" {
-  var night = first_night(), kept = Memory {}, extent = Extent {}
-  typed = ["/paste a b", "/fix a x", "/fix b a", "/paste a c", "/fix a b", "/fix x a", "/fix c C"]
-  lines_per_save = each(1..=7)
-  for lines in typed.chunks(lines_per_save) {
-    for line in lines { _ = night.hear(line) }
-
-    expect kept.add(night.memory_since(extent)) and kept == night.memory_since(Extent {})
-    extent = night.extent()
-  }
-
-  expect kept.scraps.map(scrap => scrap.passage.writing()) == ["a b", "b C"]
 }
 
 test "a fix doesn't count a used scrap, or change how its line is shown or unpicked" {
@@ -512,10 +466,6 @@ test "a number that a fix puts beside a sign keeps that sign" {
   expect night.reply("Rain.") == one_line(1, "£5 for rain costs 50%", left: 1)
 }
 
-fn Night.next(self) -> Night {
-  Night.after(@memory_since(Extent {}), 1, 0) else panic("he refused his own memory")
-}
-
 test "two words that a fix left touching are one from the next night on" {
   var first = first_night()
   _ = first.reply_from(["at 4,teh"], "/fix teh 5")
@@ -524,17 +474,4 @@ test "two words that a fix left touching are one from the next night on" {
   var second = first.next()
   expect second.reply("/fix 5 six") == "(0 fixed, 1 in the cart)"
   expect second.reply("/fix 4,5 six") == "(1 fixed, 1 in the cart)"
-}
-
-test "an older page is reread once if it's unused, and isn't tipped in again even if it's used" {
-  pages: List<Text> = ["£5 for rain", "rain costs 50%", "tea at 20°C"]
-  var older = Cart()
-  older.gather_all(:page("a"), pages.map(page => cut_as_before(text.read(page))))
-  var first = Night { cart: older, street: Street(1), number: 1, poems: [] }
-  expect first.reply("Rain.") == one_line(1, "5 for rain costs 50", left: 2)
-
-  var second = first.next()
-  second.tip([paper("a", pages.join("\n\n"))])
-  expect second.cart.remaining() == 2
-  expect second.revised == [2] and second.next().revised.is_empty()
 }
