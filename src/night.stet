@@ -8,7 +8,7 @@ import ./street { Street }
 import ./subject { Subject }
 import ./text { Passage }
 
-part night/saving, night/tipping
+part night/answering, night/saving, night/tipping
 
 const help: List<Text> = [
   "/unpick N     show where line N came from, or the last line if there's no N",
@@ -25,8 +25,6 @@ const help: List<Text> = [
 const first_litter = 300
 const later_litter = 100
 const scraps_per_sweep = 100
-const nothing_relevant = "\"Nothing left in the cart touches on that,\" he says."
-const nothing_joins = "\"I've a little on that,\" he says, \"but nothing that will join up.\""
 const needs_two_words = "He needs two words, such as /fix teh the."
 
 pub type Night {
@@ -158,37 +156,6 @@ fn Night.obey(edit self, command: [Str]) -> List<Text> {
   }
 }
 
-// What he's told falls in after he has answered, so that he doesn't just say it back.
-fn Night.talk(edit self, told: Passage) -> List<Text> {
-  claim has_fallen_in(old @cart, @cart, :yours, told.sentences())
-  claim is_reply(result, old @cart, @cart, Subject.of(told))
-
-  first_line = @cart.lines.size
-  answer = poet.answer(edit @cart, Subject.of(told))
-  said = @cart.lines.size - first_line
-  var reply: List<Text> = match answer {
-    :poem => List<Text>.filled_by(said, at => show.line(@cart, first_line + at)) + [""]
-    :nothing_relevant => [nothing_relevant]
-    :nothing_joins => [nothing_joins]
-  }
-
-  if said > 0 {
-    @poems.push(Poem {
-      night: @number,
-      told: told.writing(),
-      start: first_line,
-      end: @cart.lines.size,
-    })
-  }
-
-  used = 2 * said
-  sentences = told.sentences()
-  @cart.gather_all(:yours, sentences)
-
-  reply.push("({used} used, {sentences.size} of yours picked up, {@cart.remaining()} in the cart)")
-  reply
-}
-
 fn Night.unpick(self, number: Int?) -> List<Text> {
   claim if number is some(chosen) and 1 <= chosen <= @cart.lines.size {
     result == show.unpicked(@cart, chosen - 1)
@@ -275,34 +242,4 @@ spec fn differs_only_at(revised: [Size], before: Cart, after: Cart) -> Bool {
 spec fn is_restorable(past: Memory) -> Bool {
   memory.is_history(past.poems, past.lines.size, past.nights)
     and every at, line in past.lines { keeps_the_rules(past.scraps, past.lines[..at], line) }
-}
-
-// He prints the one to four lines that he has just made, all from scraps that touch on the subject,
-// or else the true reason why there's none. Then he counts the scraps used, picked up and left.
-spec fn is_reply(reply: [Text], before: Cart, after: Cart, subject: Subject) -> Bool {
-  said = after.lines.size - before.lines.size
-  is_answer = if poet.has_nothing_relevant(before, subject) {
-    said == 0 and reply.size == 2 and reply[0] == nothing_relevant
-  } else if not poet.has_a_line(before, subject) {
-    said == 0 and reply.size == 2 and reply[0] == nothing_joins
-  } else {
-    1 <= said <= 4
-      and reply.size == said + 2
-      and reply[said] == ""
-      and every at in before.lines.size..after.lines.size {
-        reply[at - before.lines.size] == show.numbered(at, after.lines[at])
-          and poet.is_relevant(before, after.lines[at].head.scrap, subject)
-          and poet.is_relevant(before, after.lines[at].tail.scrap, subject)
-      }
-  }
-
-  is_answer
-    and reply[reply.size - 1]
-      == "(".bytes
-        + signed_decimal(2 * said)
-        + " used, "
-        + signed_decimal(after.scraps.size - before.scraps.size)
-        + " of yours picked up, "
-        + signed_decimal(after.scraps.size - 2 * after.lines.size)
-        + " in the cart)"
 }
