@@ -8,7 +8,7 @@ import ./street { Street }
 import ./subject { Subject }
 import ./text { Passage }
 
-part night/answering, night/saving, night/tipping
+part night/answering, night/fixing, night/recalling, night/saving, night/tipping
 
 const help: List<Text> = [
   "/unpick N     show where line N came from, or the last line if there's no N",
@@ -25,7 +25,6 @@ const help: List<Text> = [
 const first_litter = 300
 const later_litter = 100
 const scraps_per_sweep = 100
-const needs_two_words = "He needs two words, such as /fix teh the."
 
 pub type Night {
   cart: Cart,
@@ -156,32 +155,6 @@ fn Night.obey(edit self, command: [Str]) -> List<Text> {
   }
 }
 
-fn Night.unpick(self, number: Int?) -> List<Text> {
-  claim if number is some(chosen) and 1 <= chosen <= @cart.lines.size {
-    result == show.unpicked(@cart, chosen - 1)
-  }
-
-  said = @cart.lines.size
-  if said == 0 { return ["He hasn't said a line yet."] }
-  if number is some(chosen) and 1 <= chosen <= said { return show.unpicked(@cart, chosen - 1) }
-
-  ["There's no such line. They go from 1 to {said}."]
-}
-
-fn Night.show_night(self, number: Int?) -> List<Text> {
-  if number is some(chosen) and 1 <= chosen <= @number {
-    return @show_poems(@poems.filter(poem => poem.night == chosen))
-  }
-
-  ["There's no such night. They go from 1 to {@number}."]
-}
-
-fn Night.show_poems(self, poems: [Poem]) -> List<Text> {
-  if poems.is_empty() { return ["He has no poems to show."] }
-
-  poems.map(poem => show.poem(@cart, poem)).join([""])
-}
-
 fn Night.finish_pasting(edit self) -> List<Text> {
   lines = @pasting.take() else return []
   @paste(lines)
@@ -196,27 +169,6 @@ fn Night.paste(edit self, lines: [Text]) -> List<Text> {
   picked_up = passages.size
   @cart.gather_all(:pasted, passages)
   ["({picked_up} picked up, {@cart.remaining()} in the cart)"]
-}
-
-fn Night.fix(edit self, wrong: Str, right: Str) -> List<Text> {
-  claim if text.read_word(wrong) is some(from) and text.read_word(right) is some(to) {
-    is_fixed(old @cart, @cart, from, to)
-      and result.size == 1
-      and result[0]
-        == "(".bytes
-          + signed_decimal(to_fix(old @cart, from).size)
-          + " fixed, "
-          + signed_decimal(@cart.scraps.size - 2 * @cart.lines.size)
-          + " in the cart)"
-  } else {
-    identical(self, old self) and result == [needs_two_words]
-  }
-
-  wrong_word = text.read_word(wrong) else return [needs_two_words]
-  right_word = text.read_word(right) else return [needs_two_words]
-  fixed = @cart.fix(wrong_word, right_word)
-  @revised.extend(fixed)
-  ["({fixed.size} fixed, {@cart.remaining()} in the cart)"]
 }
 
 fn Night.sweep(edit self, scraps: Size) {
