@@ -29,8 +29,6 @@ const cut_off_warning: List<Text> = [
   "",
 ]
 
-fn may_be_cut_off(line: [u8]) -> Bool { line.size > longest_safe_line }
-
 fn keep_and_print(edit file: CartFile?, night: Night, lines: [Text]) {
   // With a cart's file, he prints nothing unless the save has succeeded.
   claim before Console.print(_) { old file is none or CartFile.keep returned _ }
@@ -40,15 +38,21 @@ fn keep_and_print(edit file: CartFile?, night: Night, lines: [Text]) {
   for line in lines { Console.print(line) }
 }
 
+fn warn_if_cut_off(edit file: CartFile?, night: Night, line_size: Size, is_from_terminal: Bool) {
+  if is_from_terminal and line_size > longest_safe_line {
+    keep_and_print(edit file, night, cut_off_warning)
+  }
+}
+
 fn read_paper(file: cli.File) -> Paper {
   var lines = List<Text>()
   io.reader(file.path()).each_line(line => lines.push(line.utf8_lossy()))
   (before_slash, after_slash) = file.text().cut_last('/')
-  Paper { file_name: printf.replace_control_chars(after_slash else before_slash), lines }
-}
+  file_name = printf.replace_control_chars(after_slash else before_slash)
 
-// A file such as /dev/stdin may be the terminal.
-fn is_device(file: cli.File) -> Bool { io.stat(file.path())?.kind is some(:char_device) }
+  // A device, such as /dev/stdin, is taken for the terminal.
+  Paper { file_name, lines, is_from_terminal: io.stat(file.path())?.kind is some(:char_device) }
+}
 
 fn spend_night(options: Options) {
   claim never uses Console.print except [keep_and_print]
@@ -63,20 +67,16 @@ fn spend_night(options: Options) {
   var night = Night.after(past, seed, options.scraps) else fail Fault.breaks_rules
   night.tip(papers)
   keep_and_print(edit file, night, night.greeting())
-  for at, paper in papers {
-    if paper.lines.any(line => may_be_cut_off(line)) and is_device(options.tips[at]) {
-      keep_and_print(edit file, night, cut_off_warning)
-    }
+  for paper in papers {
+    longest_line = paper.lines.map(line => line.size).max() else 0
+    warn_if_cut_off(edit file, night, longest_line, paper.is_from_terminal)
   }
 
   is_at_terminal = Terminal.is_terminal(:input)
   var input = io.stdin()
   while not night.is_over {
     typed = input.read_line() else break
-    if is_at_terminal and may_be_cut_off(typed) {
-      keep_and_print(edit file, night, cut_off_warning)
-    }
-
+    warn_if_cut_off(edit file, night, typed.size, is_at_terminal)
     reply = night.hear(typed.utf8_lossy())
     keep_and_print(edit file, night, reply)
   }

@@ -2,7 +2,7 @@
 part of night
 
 // A text file that's tipped into the cart.
-pub data Paper { file_name: Text, lines: List<Text> }
+pub data Paper { file_name: Text, lines: List<Text>, is_from_terminal: Bool = false }
 
 // Each paragraph is a scrap, as in a paste, unless its words have been tipped in before.
 pub fn Night.tip(edit self, papers: [Paper]) {
