@@ -83,7 +83,7 @@ fn stems_of(key: Str) -> List<Text> {
   claim every stem: Text { result.has(stem) == has_stem(key, stem) }
 
   whole: List<Text> = if english.is_telling(key) { [english.stem(key)] } else { [] }
-  if not key.has('-') and not key.has('&') { return whole }
+  if key.find_in(dividers) is none { return whole }
 
   parts = key.split_in(dividers).map(part => part.trim_chars(beside_divider))
   whole + parts.filter(is_telling_part).map(english.stem)
