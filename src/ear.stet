@@ -2,7 +2,7 @@
 // It only proposes. The cart decides whether a line may be said.
 import ./cart { Cart, Line, Piece, shortest_piece, stretch_across, stretch_at }
 import ./english
-import ./grammar { Part, Pause, Place }
+import ./grammar { WordClass, Pause, Place }
 import ./subject { Subject, Touch }
 import ./text { Word }
 
@@ -18,7 +18,7 @@ pub const good_score = 14
 
 // A possible head or tail, and the surroundings of the word that it would be joined on.
 data Half { scrap: Size, start: Size, end: Size, score: Int, touch: Touch, joint: Joint }
-data Joint { place: Place, before: Part?, after: Part? }
+data Joint { place: Place, before: WordClass?, after: WordClass? }
 data Halves { heads: Shortlist = Shortlist {}, tails: Shortlist = Shortlist {} }
 
 // The best halves may all meet in three words that he has said. So he keeps spares from among the
@@ -160,20 +160,20 @@ fn Reading.half(self, start: Size, end: Size, joint: Size, edge_score: Int) -> H
   touch = @touches[start..end].max_by(touch => touch_score(touch)) else panic("a piece has words")
   pauses = @places[start..end - 1].sum(place => crossing_score(place.pause))
   score = edge_score + touch_score(touch) + pauses
-  around = Joint { place: @places[joint], before: @part_before(joint), after: @part_after(joint) }
+  around = Joint { place: @places[joint], before: @class_before(joint), after: @class_after(joint) }
   Half { scrap: @scrap, start, end, score, touch, joint: around }
 }
 
-fn Reading.part_before(self, at: Size) -> Part? {
-  if at > 0 and @places[at - 1].pause == :no_pause { @places[at - 1].part } else { none }
+fn Reading.class_before(self, at: Size) -> WordClass? {
+  if at > 0 and @places[at - 1].pause == :no_pause { @places[at - 1].class } else { none }
 }
 
-fn Reading.part_after(self, at: Size) -> Part? {
-  if @places[at].pause == :no_pause { @places.get(at + 1)?.part } else { none }
+fn Reading.class_after(self, at: Size) -> WordClass? {
+  if @places[at].pause == :no_pause { @places.get(at + 1)?.class } else { none }
 }
 
 fn Reading.start_score(self, start: Size) -> Int {
-  starts_well(@part_before(start), @places[start].part)
+  starts_well(@class_before(start), @places[start].class)
 }
 
 fn Reading.end_score(self, end: Size) -> Int {
@@ -181,10 +181,10 @@ fn Reading.end_score(self, end: Size) -> Int {
   if last.pause != :no_pause { return 4 }
   if last.is_before_verb { return -8 }
 
-  ends_well(last.part, @part_after(end - 1))
+  ends_well(last.class, @class_after(end - 1))
 }
 
-table starts_well(before: Part?, first: Part) -> Int {
+table starts_well(before: WordClass?, first: WordClass) -> Int {
   none                  | _                   => 4
   _                     | :small(:doer)       => 2
   some(:small(:opener)) | _                   => 1
@@ -192,7 +192,7 @@ table starts_well(before: Part?, first: Part) -> Int {
   _                     | _                   => -8
 }
 
-table ends_well(last: Part, after: Part?) -> Int {
+table ends_well(last: WordClass, after: WordClass?) -> Int {
   :noun | some(:small(:conjunction | :opener)) => 2
   :noun | some(:small(:preposition))           => 0
   _     | _                                    => -8
@@ -213,17 +213,17 @@ table crossing_score(pause: Pause) -> Int {
 // A turn is smooth when the shared word was doing the same job in both scraps.
 fn join_score(head: Joint, tail: Joint) -> Int {
   var score = 0
-  if head.place.part != tail.place.part { score -= 6 }
+  if head.place.class != tail.place.class { score -= 6 }
   if head.place.is_before_verb != tail.place.is_before_verb { score -= 8 }
   if head.before == tail.before {
     score += 1
-  } else if head.place.part is :small(_) {
+  } else if head.place.class is :small(_) {
     score -= 2  // A small word leans on the word before it.
   }
 
   if head.after == tail.after { score += 1 }
   if head.leads_to_verb() != tail.leads_to_verb() { score -= 6 }
-  if head.place.part == :noun { score += 3 }  // It's a better surprise than a turn on "the".
+  if head.place.class == :noun { score += 3 }  // It's a better surprise than a turn on "the".
 
   score
 }

@@ -3,12 +3,12 @@
 import ./english { Role }
 import ./text { Word }
 
-pub type Part = noun | verb | modifier | small(Role)
+pub type WordClass = noun | verb | modifier | small(Role)
 pub type Pause = no_pause | breath | full_stop
 
 // What a word does in its sentence.
 pub data Place {
-  part: Part,
+  class: WordClass,
   pause: Pause,                  // after the word
   is_before_verb: Bool = false,  // Its clause has a verb, which is still to come.
 }
@@ -20,16 +20,16 @@ pub fn places(words: [Word]) -> List<Place> {
   var places = List<Place>(), clause_start = 0, has_verb = false
   for at, word in words {
     pause = pause_after(word, is_last: at == words.size - 1)
-    before = if at > clause_start { places[at - 1].part } else { none }
+    before = if at > clause_start { places[at - 1].class } else { none }
     after = if pause == :no_pause and words.get(at + 1) is some(next) {
       english.role(next.key)
     } else {
       none
     }
 
-    part = part_of(word.key, before, after, has_verb)
-    places.push(Place { part, pause })
-    if not has_verb and part is :verb | :small(:helper) {
+    class = class_of(word.key, before, after, has_verb)
+    places.push(Place { class, pause })
+    if not has_verb and class is :verb | :small(:helper) {
       has_verb = true
       for edit place in places[clause_start..at] { place.is_before_verb = true }
     }
@@ -61,7 +61,7 @@ fn pause_after(word: Word, is_last: Bool) -> Pause {
 }
 
 // `before` and `after` are none at the ends of a clause.
-fn part_of(key: Str, before: Part?, after: Role?, has_verb: Bool) -> Part {
+fn class_of(key: Str, before: WordClass?, after: Role?, has_verb: Bool) -> WordClass {
   role = english.role(key)
   if role != :telling { return :small(role) }
 

@@ -1,9 +1,9 @@
 fn places_in(writing: Str) -> List<Place> { places(text.read(writing).words) }
 
-test "a word's part depends on its neighbors" {
-  expect places_in("We work at the cold work").map(place => place.part)
+test "a word's class depends on its neighbors" {
+  expect places_in("We work at the cold work").map(place => place.class)
     == [:small(:doer), :verb, :small(:preposition), :small(:determiner), :modifier, :noun]
-  expect places_in("Bring a blanket")[0].part == :verb
+  expect places_in("Bring a blanket")[0].class == :verb
 }
 
 test "each clause waits for its own verb, and a list has none" {

@@ -53,7 +53,7 @@ data Scrap { kind: Text, writing: Text, words: List<Text> }
 
 pub type Listener {
   night: Night,
-  kept: Memory = Memory {},  // the earlier nights, which were saved a part at a time
+  kept: Memory = Memory {},  // the earlier nights, which were saved an update at a time
   nights: Int = 1,
   scraps: List<Scrap> = [],
   used: Set<Int> = Set(),

@@ -32,8 +32,8 @@ fn Deck.deal(edit self, all_entries: [Text], edit rng: random.Rng) -> Text {
 
 fn fill_in(entry: Str, edit rng: random.Rng) -> Text {
   var filled = ""
-  for part in entry.split('}') {
-    (fixed, choices) = part.cut('{')
+  for segment in entry.split('}') {
+    (fixed, choices) = segment.cut('{')
     filled.add(fixed)
     if choices is some(listed) {
       options = listed.split('|').list()
