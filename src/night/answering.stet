@@ -31,7 +31,7 @@ fn Night.talk(edit self, told: Passage) -> List<Text> {
   sentences = told.sentences()
   @cart.gather_all(:yours, sentences)
 
-  reply.push(@tally(["{used} used", "{sentences.size} of yours picked up"]))
+  reply.push(@tally("{used} used, {sentences.size} of yours picked up"))
   reply
 }
 

@@ -81,9 +81,9 @@ fn Night.obey(edit self, command: [Str]) -> List<Text> {
     ["/fix", ..] => [needs_two_words]
     ["/sweep"] => {
       @sweep(scraps_per_sweep)
-      ["He sweeps another street. " + @tally(["{scraps_per_sweep} picked up"])]
+      ["He sweeps another street. " + @tally("{scraps_per_sweep} picked up")]
     }
-    ["/cart"] => show.contents(@cart) + [@tally([])]
+    ["/cart"] => show.contents(@cart) + [@tally()]
     ["/help"] => help
     else => ["He doesn't follow. /help lists what he understands."]
   }
@@ -102,16 +102,17 @@ fn Night.paste(edit self, lines: [Text]) -> List<Text> {
   passages = text.read_paragraphs(lines)
   picked_up = passages.size
   @cart.gather_all(:pasted, passages)
-  [@tally(["{picked_up} picked up"])]
+  [@tally("{picked_up} picked up")]
 }
 
 fn set_apart(reply: [Text]) -> List<Text> {
   if reply.is_empty() { [] } else { [""] + reply + [""] }
 }
 
-// Returns these counts and then how many scraps are left, as in "(2 fixed, 5 in the cart)".
-fn Night.tally(self, counts: [Text]) -> Text {
-  "(" + (counts + ["{@cart.remaining()} in the cart"]).join(", ") + ")"
+// Returns any counts and then how many scraps are left, as in "(2 fixed, 5 in the cart)".
+fn Night.tally(self, counts: Str = "") -> Text {
+  separator = if counts.is_empty() { "" } else { ", " }
+  "({counts}{separator}{@cart.remaining()} in the cart)"
 }
 
 fn Night.stock(self) -> Text { @cart.remaining().with_noun("scrap", "scraps") }

@@ -21,5 +21,5 @@ fn Night.fix(edit self, wrong: Str, right: Str) -> List<Text> {
   right_word = text.read_word(right) else return [needs_two_words]
   fixed = @cart.fix(wrong_word, right_word)
   @revised.extend(fixed)
-  [@tally(["{fixed.size} fixed"])]
+  [@tally("{fixed.size} fixed")]
 }
