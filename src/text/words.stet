@@ -15,8 +15,9 @@ fn is_in_word(chars: [Char], at: Size, follows_word: Bool) -> Bool {
   if is_invisible(char) { return follows_word }
   if can_begin_word(chars, at) { return true }
   if char is ':' | ',' and is_between_digits(chars, at) { return true }
+  if not follows_word { return false }
 
-  follows_word and (starts_link(chars, at) or is_accent(char))
+  if first_marks_of_links.has(char) { starts_link(chars, at) } else { is_accent(char) }
 }
 
 fn can_begin_word(chars: [Char], at: Size) -> Bool {
@@ -34,8 +35,6 @@ fn is_between_digits(chars: [Char], at: Size) -> Bool {
 }
 
 fn starts_link(chars: [Char], start: Size) -> Bool {
-  if not first_marks_of_links.has(plain(chars[start])) { return false }  // This only saves time.
-
   var marks = ""
   for at in start..chars.size {
     char = plain(chars[at])
