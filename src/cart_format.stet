@@ -2,7 +2,7 @@
 // save.
 //
 // The header gives the body's size and checksum. Without those, a file that had lost its end would
-// look like an older cart, and he'd repeat the lines that were lost.
+// look like a shorter cart, and he'd repeat the lines that were lost.
 import bytes
 import crc
 import ./memory { Memory }
